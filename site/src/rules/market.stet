@@ -1,0 +1,167 @@
+// One night's market, and the moves that you can make in it.
+import ./canal { Rain, Range, distance_squared }
+import ./cast { Boat, Good, Seller }
+import ./change { is_fewest }
+import ./coins { Coin, Coins, Count }
+import ./money { Money, Toss }
+import ./setting { Setting, Time, turns_in_night }
+import ./terms { Refusal }
+
+pub const stock_at_dusk = 3
+
+pub type Topic = the_coin | the_candles
+
+pub type Move =
+  | buy(good: Good, paid: Coins)
+  | sell(good: Good)
+  | break_coin(seller: Seller, large: Coin, small: Coins)
+  | ask(seller: Seller, topic: Topic)
+  | wait
+
+pub fn Move.hailed(self) -> Seller? {
+  match self {
+    :buy(good, _) => good.seller
+    :sell(good) => good.buyer
+    :break_coin(seller, _, _) | :ask(seller, _) => seller
+    :wait => none
+  }
+}
+
+// A deal that has been agreed, and whose coins haven't moved yet.
+pub data Deal { payer: Boat, payee: Boat, paid: Coins, back: Coins = Coins {} }
+
+// A deal that's done. If no change was given, `back` has no coins.
+pub data Exchange { paid: Toss, back: Toss }
+
+pub data Turn { time: Time, move: Move, exchange: Exchange? }
+
+pub type Outcome = won | sunk | dawn
+
+pub type Market {
+  pub readonly setting: Frozen<Setting>,
+  pub readonly money: Money,
+  pub readonly time: Time = 0,
+  bought: [Count; 10] = [0; 10],
+  sold: [Count; 10] = [0; 10],
+}
+
+pub fn Market.new(take setting: Setting, take money: Money) -> Market {
+  Market { setting: Frozen.of(setting), money }
+}
+
+pub fn Market.purse(self) -> Coins { @money.tin(:you) }
+
+pub fn Market.tin(self, seller: Seller) -> Coins { @money.tin(:seller(seller)) }
+
+pub fn Market.stock(self, good: Good) -> Int { stock_at_dusk - @bought[Int(good)] }
+
+pub fn Market.in_basket(self, good: Good) -> Int { @bought[Int(good)] - @sold[Int(good)] }
+
+pub fn Market.rain(self) -> Rain { @setting.rains[@time] }
+
+pub fn Market.range_to(self, seller: Seller) -> Range {
+  @setting.range(:you, :seller(seller), @time)
+}
+
+// The seller who has the coin with the hole.
+pub fn Market.holder(self) -> Seller? { Seller.all.first_where(seller => @tin(seller).has(:holed)) }
+
+// This is none while the night goes on.
+pub fn Market.outcome(self) -> Outcome? {
+  claim (result == some(:won)) == (@purse().holed > 0)
+
+  if @purse().has(:holed) { return :won }
+  if @money.bed.any(sunk => sunk.coin == :holed) { return :sunk }
+  if @time == turns_in_night { :dawn } else { none }
+}
+
+spec fn Market.is_in_reach(self, a: Boat, b: Boat) -> Bool {
+  reach = @rain().reach
+  distance_squared(@setting.position(a, @time), @setting.position(b, @time)) <= reach * reach
+}
+
+// Makes your move, and lets the boats drift on.
+pub fn Market.play(edit self, move: Move) -> Turn {
+  claim if fails { identical(self, old self) } else { @time == old @time + 1 }
+  claim @money.at_dusk == old @money.at_dusk
+
+  // Whatever has sunk stays where it fell.
+  claim @money.bed.starts_with(old @money.bed)
+
+  if @outcome() is not none { fail Refusal.night_is_over }
+  time = @time
+  exchange = @make_move(move)
+  @time += 1
+  Turn { time, move, exchange }
+}
+
+fn Market.make_move(edit self, move: Move) -> Exchange? {
+  // Distance refuses a move exactly when the seller is out of reach.
+  claim (fails Refusal.out_of_reach)
+    == (move.hailed() is some(seller) and not old @is_in_reach(:you, :seller(seller)))
+  claim if succeeds and result is some(exchange) {
+    @is_in_reach(exchange.paid.from, exchange.paid.to)
+      and @is_in_reach(exchange.back.from, exchange.back.to)
+  }
+
+  // A purchase gets correct change in the fewest coins.
+  claim if succeeds and move is :buy(good, paid) {
+    result is some(exchange)
+      and exchange.paid.coins == paid
+      and is_fewest(exchange.back.coins, old @tin(good.seller), paid.value() - @setting.price(good))
+  }
+
+  // The coin with the hole leaves a seller's tin in no other way.
+  claim every seller: Seller {
+    if @tin(seller).holed < old @tin(seller).holed {
+      succeeds
+        and move is :buy(good, _)
+        and good.seller == seller
+        and result is some(exchange)
+        and exchange.back.coins.holed > 0
+    }
+  }
+
+  deal = try @agree(move)
+  if move is :buy(good, _) { @bought[Int(good)] += 1 }
+  if move is :sell(good) { @sold[Int(good)] += 1 }
+  @settle(deal)
+}
+
+// The deal that a move comes to, or none if no money changes hands.
+fn Market.agree(self, move: Move) -> Deal? {
+  seller = try move.hailed()
+  if @range_to(seller) == :too_far { fail Refusal.out_of_reach }
+
+  (boat, tin) = (Boat.seller(seller), @tin(seller))
+  match move {
+    :buy(good, paid) => {
+      if @stock(good) <= 0 { fail Refusal.sold_out }
+      if not @purse().includes(paid) { fail Refusal.not_yours }
+      Deal {
+        payer: :you,
+        payee: boat,
+        paid,
+        back: terms.change_for(paid, @setting.price(good), tin),
+      }
+    }
+    :sell(good) => {
+      if @in_basket(good) <= 0 { fail Refusal.not_yours }
+      Deal { payer: boat, payee: :you, paid: terms.payment_for(good.offer, tin) }
+    }
+    :break_coin(_, large, small) => {
+      if not @purse().includes(small) { fail Refusal.not_yours }
+      Deal { payer: :you, payee: boat, paid: small, back: terms.broken(large, small, tin) }
+    }
+    :ask(_, _) | :wait => none
+  }
+}
+
+fn Market.settle(edit self, deal: Deal) -> Exchange {
+  (payer, payee) = (deal.payer, deal.payee)
+  is_long = @setting.range(payer, payee, @time) == :long
+  midway = (@setting.position(payer, @time).x + @setting.position(payee, @time).x) / 2
+  paid = @money.toss(payer, payee, deal.paid, is_long, midway)
+  back = @money.toss(payee, payer, deal.back, is_long, midway)
+  Exchange { paid, back }
+}
