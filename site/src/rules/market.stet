@@ -1,8 +1,9 @@
 // One night's market, and the moves that you can make in it.
 import ./canal { Rain, Range, distance_squared }
 import ./cast { Boat, Good, Seller }
-import ./change { is_fewest }
+import ./change { fewest, is_fewest }
 import ./coins { Coin, Coins, Count }
+import ./errands { Errand, errand_at }
 import ./money { Money, Toss }
 import ./setting { Setting, Time, turns_in_night }
 import ./terms { Refusal }
@@ -33,7 +34,12 @@ pub data Deal { payer: Boat, payee: Boat, paid: Coins, back: Coins = Coins {} }
 // A deal that's done. If no change was given, `back` has no coins.
 pub data Exchange { paid: Toss, back: Toss }
 
-pub data Turn { time: Time, move: Move, exchange: Exchange? }
+pub type ErrandResult = settled | overpaid(by: Int) | no_change(due: Int) | stayed_away
+
+// An errand that was run after your move.
+pub data Aside { errand: Errand, result: ErrandResult, exchange: Exchange? }
+
+pub data Turn { time: Time, move: Move, exchange: Exchange?, aside: Aside? }
 
 pub type Outcome = won | sunk | dawn
 
@@ -43,6 +49,8 @@ pub type Market {
   pub readonly time: Time = 0,
   bought: [Count; 10] = [0; 10],
   sold: [Count; 10] = [0; 10],
+  // Once Somchai has paid just what a candle costs, he has no excuse to come back.
+  are_candles_settled: Bool = false,
 }
 
 pub fn Market.new(take setting: Setting, take money: Money) -> Market {
@@ -80,7 +88,7 @@ spec fn Market.is_in_reach(self, a: Boat, b: Boat) -> Bool {
   distance_squared(@setting.position(a, @time), @setting.position(b, @time)) <= reach * reach
 }
 
-// Makes your move, and lets the boats drift on.
+// Makes your move, runs the errand that's due, and lets the boats drift on.
 pub fn Market.play(edit self, move: Move) -> Turn {
   claim if fails { identical(self, old self) } else { @time == old @time + 1 }
   claim @money.at_dusk == old @money.at_dusk
@@ -91,8 +99,14 @@ pub fn Market.play(edit self, move: Move) -> Turn {
   if @outcome() is not none { fail Refusal.night_is_over }
   time = @time
   exchange = @make_move(move)
+  aside = if @outcome() is none and errand_at(time) is some(errand) {
+    some(@run_errand(errand))
+  } else {
+    none
+  }
+
   @time += 1
-  Turn { time, move, exchange }
+  Turn { time, move, exchange, aside }
 }
 
 fn Market.make_move(edit self, move: Move) -> Exchange? {
@@ -102,6 +116,14 @@ fn Market.make_move(edit self, move: Move) -> Exchange? {
   claim if succeeds and result is some(exchange) {
     @is_in_reach(exchange.paid.from, exchange.paid.to)
       and @is_in_reach(exchange.back.from, exchange.back.to)
+  }
+
+  // Within reach, the exact price always buys what's in stock.
+  claim if move is :buy(good, paid) and paid.value() == @setting.price(good) {
+    succeeds
+      == (old @is_in_reach(:you, :seller(good.seller))
+        and old @stock(good) > 0
+        and (old @purse()).includes(paid))
   }
 
   // A purchase gets correct change in the fewest coins.
@@ -157,7 +179,53 @@ fn Market.agree(self, move: Move) -> Deal? {
   }
 }
 
+fn Market.run_errand(edit self, errand: Errand) -> Aside {
+  spec seller = errand.good.seller
+  spec price = (old @setting).price(errand.good)
+
+  // Any change that's given is correct, and in the fewest coins.
+  claim if result.exchange is some(exchange) and exchange.back.coins != Coins {} {
+    is_fewest(exchange.back.coins, old @tin(seller), exchange.paid.coins.value() - price)
+  }
+
+  // The coin with the hole leaves a seller's tin in no other way.
+  claim every holder: Seller {
+    if @tin(holder).holed < old @tin(holder).holed {
+      holder == seller and result.exchange is some(exchange) and exchange.back.coins.holed > 0
+    }
+  }
+
+  (outcome, agreed) = @agree_errand(errand)
+  if errand == :courtship and outcome == :settled { @are_candles_settled = true }
+  exchange = if agreed is some(deal) { some(@settle(deal)) } else { none }
+  Aside { errand, result: outcome, exchange }
+}
+
+fn Market.agree_errand(self, errand: Errand) -> (ErrandResult, Deal?) {
+  (payer, payee) = (Boat.seller(errand.buyer), Boat.seller(errand.good.seller))
+  if errand == :courtship and @are_candles_settled { return (:stayed_away, none) }
+  if @setting.range(payer, payee, @time) == :too_far { return (:stayed_away, none) }
+
+  price = @setting.price(errand.good)
+  paid = errand.payment(@money.tin(payer), price) else return (:stayed_away, none)
+  due = paid.value() - price
+  if fewest(@money.tin(payee), due) is some(back) {
+    return (:settled, Deal { payer, payee, paid, back })
+  }
+
+  if errand == :courtship { return (:overpaid(due), Deal { payer, payee, paid }) }
+  (:no_change(due), none)
+}
+
+// Whether Somchai has stopped overpaying, or would at his next candle.
+pub fn Market.is_change_fixed(self) -> Bool {
+  @are_candles_settled or @agree_errand(:courtship).0 == :settled
+}
+
+// Every toss in the game is made here.
 fn Market.settle(edit self, deal: Deal) -> Exchange {
+  proved require @is_in_reach(deal.payer, deal.payee)
+
   (payer, payee) = (deal.payer, deal.payee)
   is_long = @setting.range(payer, payee, @time) == :long
   midway = (@setting.position(payer, @time).x + @setting.position(payee, @time).x) / 2

@@ -22,6 +22,10 @@ pub fn change_for(paid: Coins, price: Price, tin: Coins) -> Coins {
     every coin: Coin { not paid.has(coin) or result.value() < coin.value }
   }
 
+  claim if fails Refusal.cannot_make(_) {
+    every other: Coins { not pays(other, tin, paid.value() - price) }
+  }
+
   claim if paid.value() == price { succeeds }
 
   due = paid.value() - price
