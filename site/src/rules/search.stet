@@ -1,0 +1,122 @@
+// Looks for a way to win. It keeps only the likeliest markets at each turn, so it can miss a way
+// that exists, and what it finds may not be the shortest.
+import ./cast { Good, Seller }
+import ./change { fewest }
+import ./coins { Coin, Coins }
+import ./market { Market, Move }
+import ./terms
+
+const beam_width = 24
+
+data Line { market: Market, moves: List<Move>, effort: Int }
+
+// Whether every one of the moves is allowed, and they leave the coin with the hole in your purse.
+pub fn wins(dusk: Market, moves: [Move]) -> Bool {
+  var market = copy dusk
+  for move in moves {
+    _ = market.play(move) catch _ { return false }
+  }
+
+  market.purse().has(:holed)
+}
+
+pub fn find_win(start: Market) -> List<Move>? {
+  var lines: List<Line> = [Line { market: start, moves: [], effort: 0 }]
+  while not lines.is_empty() {
+    var next = List<Line>()
+    for line in lines {
+      for move in likely_moves(line.market) {
+        var market = copy line.market
+        _ = market.play(move) catch _ { continue }
+        if market.outcome() == :won { return without_detours(start, line.moves + [move]) }
+        if market.outcome() is not none { continue }
+        next.push(Line { effort: effort_left(market), moves: line.moves + [move], market })
+      }
+    }
+
+    lines = most_promising(next)
+  }
+
+  none
+}
+
+// Waits in place of any move, or pair of moves, that the win doesn't need.
+fn without_detours(start: Market, take moves: List<Move>) -> List<Move> {
+  for first in 0..moves.size {
+    for second in first..moves.size {
+      if moves[first] == :wait or moves[second] == :wait { continue }
+      var simpler = copy moves
+      simpler[first] = :wait
+      simpler[second] = :wait
+      if wins(start, simpler) { return without_detours(start, simpler) }
+    }
+  }
+
+  moves
+}
+
+// Lines that leave you and the holder with the same coins count as one, to keep the beam varied.
+fn most_promising(take lines: List<Line>) -> List<Line> {
+  lines.sort_by(line => (line.effort, line.moves.count(move => move != :wait)))
+  var seen = Set<(Coins, Coins)>(), kept = List<Line>()
+  for line in take lines {
+    position = (line.market.purse(), holders_tin(line.market))
+    if seen.has(position) or kept.size == beam_width { continue }
+    seen.add(position)
+    kept.push(line)
+  }
+
+  kept
+}
+
+fn holders_tin(market: Market) -> Coins {
+  market.holder().map(seller => market.tin(seller)) else Coins {}
+}
+
+// A guess at the work that's left. Her plain 2s have to go, and it takes large coins to draw them.
+fn effort_left(market: Market) -> Int {
+  (tin, purse) = (holders_tin(market), market.purse())
+  large_coins = min(purse.fives + purse.tens + purse.twenties, 3)
+  goods = min(Good.all.sum(good => market.in_basket(good)), 2)
+  12 * tin.twos + tin.ones - 4 * large_coins - 2 * goods - purse.value() / 5
+}
+
+fn likely_moves(market: Market) -> List<Move> {
+  var moves: List<Move> = [:wait]
+  for seller in Seller.all {
+    if market.range_to(seller) != :too_far { moves += deals_with(seller, market) }
+  }
+
+  moves
+}
+
+fn deals_with(seller: Seller, market: Market) -> List<Move> {
+  var moves = List<Move>()
+  for good in Good.all {
+    if good.buyer == seller and market.in_basket(good) > 0 { moves.push(:sell(good)) }
+    if good.seller != seller { continue }
+    for paid in likely_payments(market.purse(), market.setting.price(good)) {
+      moves.push(:buy(good, paid))
+    }
+  }
+
+  for large in Coin.all {
+    if not terms.is_breakable(large) or not market.tin(seller).has(large) { continue }
+    small = small_change(market.purse(), large) else continue
+    moves.push(:break_coin(seller, large, small))
+  }
+
+  moves
+}
+
+// The exact price, or any one coin that's worth more.
+fn likely_payments(purse: Coins, price: Int) -> List<Coins> {
+  var payments = Coin.all.filter(coin => purse.has(coin) and coin.value > price).map(Coins.just)
+  if fewest(purse, price) is some(exact) { payments.push(exact) }
+  payments
+}
+
+// The fewest of your smaller coins that are worth the same as `large`.
+pub fn small_change(purse: Coins, large: Coin) -> Coins? {
+  fewest(Coins.from_list(purse.list().filter(coin => coin.value < large.value)), large.value)
+}
