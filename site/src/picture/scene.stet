@@ -1,0 +1,84 @@
+// The whole picture of the market.
+import ../rules/canal { Rain, mooring, slant }
+import ../rules/cast { Boat, Seller }
+import ../rules/market { Market }
+import ./boats
+import ./scenery { Scenery }
+
+pub view Scene(market: Market, hailed: Seller, on.hail: Seller) {
+  <div class="scene">
+    <svg class="canal" viewBox="0 -40 1200 800" role="group" aria-label="The floating market">
+      <Scenery/>
+      <Ripples/>
+      <Reach rain={market.rain()}/>
+      for seller in Seller.all {
+        <Afloat
+          market={market}
+          boat={:seller(seller)}
+          class="boat of-{seller.name} range-{market.range_to(seller).name}"
+          on.click={on.hail(seller)}
+        >
+          if seller == hailed { <ellipse class="wake" cy="-2" rx="124" ry="20"/> }
+          <g class="craft"><boats.SellersBoat seller={seller}/></g>
+          <circle class="float" r="4"/>
+        </Afloat>
+      }
+      <Afloat market={market} boat={:you} class="of-you">
+        <boats.YourBoat/>
+        <boats.Tin boat={:you} coins={market.purse()}/>
+      </Afloat>
+      // The tins come after all of the boats, so that no boat can hide a coin.
+      for seller in Seller.all {
+        <Afloat
+          market={market}
+          boat={:seller(seller)}
+          class="takings of-{seller.name}"
+          class.hailed={seller == hailed}
+          on.click={on.hail(seller)}
+        >
+          <boats.Tin boat={:seller(seller)} coins={market.tin(seller)}/>
+        </Afloat>
+      }
+    </svg>
+    <Rainfall rain={market.rain()}/>
+  </div>
+}
+
+view Afloat(market: Market, boat: Boat, children: view(), ...g) {
+  at = market.setting.position(boat, market.time)
+  <g class="afloat" style.translate="{at.x}px {at.y}px" ...>children()</g>
+}
+
+// A circle on the water is an ellipse in the picture.
+view Reach(rain: Rain) {
+  <g transform="translate({mooring.x} {mooring.y})">
+    <ellipse class="reach" rx={rain.reach} ry={F64(rain.reach) / F64(slant)}/>
+    <ellipse class="easy-reach" rx={rain.easy_reach} ry={F64(rain.easy_reach) / F64(slant)}/>
+  </g>
+}
+
+view Ripples() {
+  for drop in 0..22 {
+    <g transform="translate({drop * 463 % 1200} {200 + drop * 197 % 490})">
+      <ellipse class="ripple" rx="22" ry="6" style.animation-delay="{drop * -370}ms"/>
+    </g>
+  }
+}
+
+table streaks(rain: Rain) -> Int {
+  :drizzle  => 30
+  :steady   => 90
+  :downpour => 240
+}
+
+// The same rain is drawn twice, one above the other, so that it can slide down without a seam.
+view Rainfall(rain: Rain) {
+  sheet = List
+    .filled_by(streaks(rain), i => "M{i * i * 131 % 1201} {i * 277 % 770}v{14 + i % 17}")
+    .join("")
+
+  <svg class="rainfall" viewBox="0 0 1200 1600" preserveAspectRatio="none" aria-hidden="true">
+    <path d={sheet}/>
+    <path d={sheet} transform="translate(0 800)"/>
+  </svg>
+}
