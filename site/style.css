@@ -1,11 +1,22 @@
 @import "stet/look";
 
-@palette { color: #ffb347 }
+@palette { color: #ffb347; gray: cool }
 
 :root {
   --font-heading: "Iowan Old Style", "Palatino Linotype", Palatino, Georgia, serif;
   --easy: #5ff0e0;
   --long: #ffc870;
+}
+
+/* It's always night on the screen. The light colors are for paper. */
+:root {
+  --background: light-dark(white, #0c0a20);
+  --foreground: light-dark(black, #f4eee6);
+  --card: light-dark(white, #15122e);
+  --popover: light-dark(white, #1a1638);
+  --muted-foreground: light-dark(#444, #b3aed1);
+  --border: light-dark(#ccc, #332d5a);
+  --secondary: light-dark(#eee, #2b2554);
 }
 
 /* Each boat has a color, which follows its owner round the page. */

@@ -1,10 +1,23 @@
+import extra/zoomable { Zoomable }
+import ./draft
+import ./game
+import ./panel/counter
+import ./panel/stall { Stall }
 import ./picture/scene { Scene }
-import ./rules/cast { Seller }
-import ./rules/night { Night }
-
-var night = Night.from_seed(1)
-var hailed = Seller.noi
 
 view Page() {
-  <main class="dark"><Scene market={@night.dusk} hailed={@hailed} on.hail={@hailed = value}/></main>
+  <main class="dark">
+    <header><h1>"The Coin With the Hole"</h1></header>
+    <div class="stage">
+      <Zoomable label="The canal" most={3.0} fills={true}>
+        <Scene market={game.market} hailed={draft.hailed} on.hail={draft.hail(value)}/>
+      </Zoomable>
+    </div>
+    <aside aria-label="Your turn" tabindex="-1">
+      <Stall market={game.market}/>
+      <counter.Purse market={game.market}/>
+      <counter.Forecast/>
+      <counter.Buttons/>
+    </aside>
+  </main>
 }

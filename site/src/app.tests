@@ -1,9 +1,78 @@
-import test_tabs { css, open_tab }
+// These play night 1, and their answers are worked out by hand from the tins in the first test.
+import test_tabs { css }
+import ./playing { coins_in, hail, open_night, pick, tin, toss }
 
 with test_tabs
 
-test "the coin with the hole shows in Noi's tin" {
-  tab = open_tab("/")
-  expect tab.count(css(".scene .coin-holed")) == 1
-  expect tab.count(css(".of-noi .tin .coin-holed")) == 1
+test "every coin shows above its boat" {
+  tab = open_night(1)
+  expect tin(tab, "you") == "10 2 1 1"
+  expect tin(tab, "noi") == "10 5 O 2 2 2 2 2 1 1"
+  expect tin(tab, "daeng") == "20 10 5 5 2 1"
+  expect tin(tab, "heng") == "10 5 5 2 2 2 1 1"
+  expect tin(tab, "somchai") == "10 10 5 5 5 5"
+  expect tin(tab, "mali") == "5 5"
+  expect tin(tab, "lek") == "10 5 5 2 2 1 1"
+}
+
+test "a purchase does what its forecast said" {
+  tab = open_night(1)
+  tab.click(css(".boat.of-lek"))
+  tab.click("Buy a coffee for 3")
+  pick(tab, [1])
+  expect coins_in(tab, ".forecast .yours") == "10 5 2"
+  toss(tab, "Toss")
+  expect tin(tab, "you") == "5 2 2 1 1" and tin(tab, "lek") == "10 10 5 2 1 1"
+  expect coins_in(tab, ".stall > .handful") == "10 10 5 2 1 1"
+  expect tab.is_visible("Your purse: 11") and tab.is_visible("2 left")
+  expect tab.is_visible("In your basket: coffee ×1 (for Auntie Noi)")
+}
+
+test "a payment that's short, or has a coin to spare, is explained and can't be tossed" {
+  tab = open_night(1)
+  hail(tab, "Lek")
+  tab.click("Buy a coffee for 3")
+  pick(tab, [2])
+  expect tab.is_visible("Pick coins worth 1 more.") and tab.is_disabled("Toss")
+  pick(tab, [3, 4])
+  expect tab.is_visible("That’s a coin more than the price needs. Put one back.")
+  expect tab.is_disabled("Toss")
+  pick(tab, [3])
+  expect not tab.is_disabled("Toss")
+}
+
+test "a boat that's out of reach can be planned for, but not paid" {
+  tab = open_night(1)
+  hail(tab, "Noi")
+  tab.click("Buy limes for 3")
+  pick(tab, [1])
+  expect tab.is_visible("Auntie Noi is out of reach.") and tab.is_disabled("Toss")
+  expect coins_in(tab, ".forecast") == "5 2" and tab.is_visible("In reach in 3 turns")
+}
+
+test "hailing another boat puts a half-made deal away" {
+  tab = open_night(1)
+  hail(tab, "Lek")
+  tab.click("Buy a coffee for 3")
+  pick(tab, [1])
+  expect tab.count(css("aside [aria-pressed=true]")) == 2
+  hail(tab, "Somchai")
+  expect tab.count(css("aside [aria-pressed=true]")) == 0 and tab.is_disabled("Toss")
+}
+
+test "breaking a coin picks the small ones for you, and turns can be taken back" {
+  tab = open_night(1)
+  hail(tab, "Lek")
+  tab.click("Buy a coffee for 3")
+  pick(tab, [1])
+  toss(tab, "Toss")
+  tab.click("Break a 5")
+  expect coins_in(tab, ".purse [aria-pressed=true]") == "2 2 1"
+  toss(tab, "Toss")
+  expect tin(tab, "you") == "5 5 1"
+  tab.click("Take back")
+  expect tin(tab, "you") == "5 2 2 1 1"
+  tab.click("Take back")
+  expect tin(tab, "you") == "10 2 1 1" and tin(tab, "mali") == "5 5"
+  expect tab.is_disabled("Take back")
 }

@@ -1,4 +1,4 @@
-.scene { position: relative; overflow: hidden; user-select: none; }
+.scene { position: relative; overflow: hidden; user-select: none; background: linear-gradient(#15113a 50%, #071d28 50%); }
 .canal { display: block; width: 100%; height: 100%; }
 
 .afloat { transition: translate 1.1s ease-in-out; }

@@ -15,6 +15,7 @@ pub view Scene(market: Market, hailed: Seller, on.hail: Seller) {
         <Afloat
           market={market}
           boat={:seller(seller)}
+          role="presentation"
           class="boat of-{seller.name} range-{market.range_to(seller).name}"
           on.click={on.hail(seller)}
         >
@@ -32,6 +33,7 @@ pub view Scene(market: Market, hailed: Seller, on.hail: Seller) {
         <Afloat
           market={market}
           boat={:seller(seller)}
+          role="presentation"
           class="takings of-{seller.name}"
           class.hailed={seller == hailed}
           on.click={on.hail(seller)}

@@ -8,7 +8,7 @@ pub view Scenery() {
   <g aria-hidden="true">
     <Gradients/>
     <rect x="-400" y="-40" width="2000" height={bank + 40} fill="url(#sky)"/>
-    <rect x="-400" y={bank} width="2000" height="700" fill="url(#water)"/>
+    <rect x="-400" y={bank} width="2000" height="620" fill="url(#water)"/>
     <path
       class="temple"
       d="M470 170V80l40-8l22-26l14 6l24-30l16 4L600-36l14 62l16-4l24 30l14-6l22 26l40 8v90z"

@@ -1,0 +1,30 @@
+main {
+  display: grid;
+  grid-template: "header panel" auto "hours panel" auto "stage panel" minmax(0, 1fr) "tale panel" auto / minmax(0, 1fr) 24.5rem;
+  height: 100dvh;
+  min-height: 34rem;
+}
+
+header { grid-area: header; display: flex; flex-wrap: wrap; align-items: center; gap: 0 0.2rem; padding: 0.4rem 1rem; }
+h1 { margin: 0 auto 0 0; font-size: 1.4rem; font-style: italic; color: #ffe3c2; text-shadow: 0 0 14px #ff5470; }
+
+.stage { grid-area: stage; container-type: size; }
+.stage :global(.scene) { width: 100cqw; height: 100cqh; }
+
+aside {
+  grid-area: panel;
+  display: flex;
+  flex-direction: column;
+  gap: 0.6rem;
+  padding: 0.5rem 0.9rem 0;
+  overflow-y: auto;
+  border-left: 1px solid var(--border);
+  background: var(--card);
+  outline: none;
+}
+
+@media (max-width: 56rem) {
+  main { grid-template: "header" "hours" "stage" "tale" "panel" / minmax(0, 1fr); height: auto; }
+  .stage { aspect-ratio: 3 / 2; }
+  aside { overflow: visible; border-left: 0; }
+}

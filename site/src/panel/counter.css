@@ -1,0 +1,16 @@
+p { margin: 0; }
+
+.purse { display: grid; gap: 0.3rem; padding: 0.5rem 0.7rem; border: 1px solid var(--border); border-radius: 0.8rem; }
+.purse.paying { border-color: var(--long); background: #ffc8700f; }
+h2 { margin: 0; font-size: 1rem; }
+.coins { display: flex; flex-wrap: wrap; gap: 0.2rem; --token: 2.4rem; }
+.coins button { display: flex; width: auto; padding: 0; border-radius: 50%; opacity: 1; transition: translate 0.12s; }
+.coins button[aria-pressed="true"] { translate: 0 -4px; box-shadow: 0 0 0 2px white, 0 0 14px 2px var(--long); }
+
+.forecast { display: grid; align-content: start; gap: 0.3rem; flex: 1 0 auto; }
+.basket, .then, .tip { font-size: 0.82rem; color: var(--muted-foreground); }
+.omen { font: italic 1.05rem var(--font-heading); color: var(--long); }
+
+.buttons { display: flex; gap: 0.4rem; position: sticky; bottom: 0; padding: 0.5rem 0 0.8rem; background: var(--card); }
+.buttons button { min-height: 2.6rem; }
+.buttons .primary { flex: 1; font-weight: 700; }

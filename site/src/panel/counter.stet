@@ -1,0 +1,110 @@
+// Your side of a deal: the coins that you pick, what would come of it, and the buttons.
+import ../commands
+import ../draft
+import ../game
+import ../picture/coin { Handful, Token }
+import ../rules/cast { Good }
+import ../rules/coins { Coins }
+import ../rules/market { Market, Move }
+import ../rules/terms { Refusal }
+import ../words/phrases
+import ./receipt { ErrandReceipt, Receipt }
+
+pub view Purse(market: Market) {
+  is_paying = draft.offer is some(:buy(_) | :break_coin(_))
+  basket = Good.all.filter(good => market.in_basket(good) > 0)
+
+  <section class="purse" class.paying={is_paying}>
+    <h2>"Your purse: {market.purse().value()}"</h2>
+    <div class="coins">
+      for position, coin in market.purse().list() key position {
+        <button
+          class="plain"
+          aria-label="Coin {position + 1}: {coin.label}"
+          aria-pressed={draft.picked.has(position)}
+          disabled={not is_paying}
+          on.click={draft.toggle(position)}
+        >
+          <Token coin={coin}/>
+        </button>
+      }
+    </div>
+    if not basket.is_empty() {
+      <p class="basket">
+        "In your basket: "
+        {basket
+          .map(good => "{good.name} ×{market.in_basket(good)} (for {good.buyer.title})")
+          .join(", ")}
+      </p>
+    }
+  </section>
+}
+
+pub view Forecast() {
+  <section class="forecast" aria-live="polite">
+    match draft.forecast {
+      :refused(refusal) => <Refused refusal={refusal}/>
+      :allowed(turn, after) => {
+        <p class="yours">
+          if turn.exchange is some(exchange) {
+            <Receipt exchange={exchange}/>
+          } else if turn.move == :wait {
+            "Hail a boat within reach and choose a deal, or wait."
+          } else {
+            "Asking costs nothing but a turn."
+          }
+        </p>
+        if after.outcome() == :won { <p class="omen">"That’s Grandmother’s coin!"</p> }
+        if after.is_change_fixed() and not game.market.is_change_fixed() {
+          <p class="omen">"This would fix Somchai’s change."</p>
+        }
+        if turn.aside is some(aside) {
+          <p class="then"><b>"Next: "</b><ErrandReceipt aside={aside}/></p>
+        }
+      }
+    }
+    if draft.offer is some(:buy(good)) {
+      <p class="tip">"{good.buyer.title} pays {good.offer} for {good.noun}."</p>
+    }
+  </section>
+}
+
+view Refused(refusal: Refusal) {
+  <p class="yours">{phrases.excuse(refusal, draft.hailed)}</p>
+  if refusal == :out_of_reach and change_if_near(draft.move, game.market) is some(change) {
+    <p class="then">"As the tin stands, your change would be " <Handful coins={change}/></p>
+  }
+  if refusal == :not_yours and draft.move is :sell(good) {
+    <p class="tip">
+      "{good.seller.title} sells {good.noun} for {game.market.setting.price(good)}."
+    </p>
+  }
+}
+
+// This lets you plan for a boat that's still on its way.
+fn change_if_near(move: Move, market: Market) -> Coins? {
+  :buy(good, paid) = move else return none
+  change = terms.change_for(paid, market.setting.price(good), market.tin(good.seller)) catch _ {
+    return none
+  }
+
+  if change.size() > 0 { change } else { none }
+}
+
+pub view Buttons() {
+  is_ready = draft.offer is not none and draft.forecast is :allowed(_, _)
+
+  <div class="buttons">
+    <button class="primary" disabled={not is_ready} on.click={commands.play(draft.move)}>
+      match draft.offer {
+        some(:ask(_)) => "Ask"
+        some(:sell(_)) => "Sell"
+        else => "Toss"
+      }
+    </button>
+    <button disabled={game.market.outcome() is not none} on.click={commands.play(:wait)}>
+      "Wait"
+    </button>
+    <button disabled={game.turns.is_empty()} on.click={commands.take_back()}>"Take back"</button>
+  </div>
+}

@@ -1,0 +1,2 @@
+.short { color: #ff9db0; }
+.errand { --token: 1.35rem; }

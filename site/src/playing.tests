@@ -1,0 +1,21 @@
+// Steps and readings that the page tests share.
+import test_tabs { BrowserTab, css, open_tab, role }
+
+pub fn open_night(seed: Int) -> BrowserTab { open_tab("/?night={seed}") }
+
+pub fn hail(tab: BrowserTab, name: Str) { tab.click(role(:tab, name)) }
+
+// Presses the button that plays a turn.
+pub fn toss(tab: BrowserTab, button: Str) { tab.click(button) }
+
+// `positions` counts along the purse from 1, largest coin first.
+pub fn pick(tab: BrowserTab, positions: [Int]) {
+  for position in positions { tab.click(css(".purse button:nth-child({position})")) }
+}
+
+// The coins that are drawn within `place`, with an O for the one with the hole.
+pub fn coins_in(tab: BrowserTab, place: Str) -> Text {
+  tab.texts(css("{place} .coin")).map(face => if face.is_empty() { "O" } else { face }).join(" ")
+}
+
+pub fn tin(tab: BrowserTab, owner: Str) -> Text { coins_in(tab, ".scene .of-{owner} .tin") }
