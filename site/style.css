@@ -27,3 +27,7 @@
 .of-somchai { --tint: #66e6bd; }
 .of-mali { --tint: #ff9466; }
 .of-lek { --tint: #bd9bff; }
+
+@media (prefers-reduced-motion: reduce) {
+  * { animation: none !important; transition: none !important; }
+}

@@ -1,14 +1,21 @@
 // What the page's buttons do, where that touches more than one part of its state.
 import ./draft
 import ./game
+import ./playback
 import ./rules/market { Move }
 
+pub live can_move = game.market.outcome() is none and playback.in_the_air is none
+
 pub fn play(move: Move) {
-  game.play(move)
+  if not @can_move { return }
+  before = game.market
+  turn = game.play(move) else return
+  playback.show(turn, before)
   draft.clear()
 }
 
 pub fn take_back() {
+  playback.skip()
   game.take_back()
   draft.clear()
 }

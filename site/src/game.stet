@@ -6,9 +6,11 @@ pub var night = Night.from_seed(1)
 pub var market: Market = @night.dusk
 pub var turns: List<Turn> = []
 
-pub fn play(move: Move) {
-  turn = @market.play(move) catch _ { return }
+// Returns none if the move is refused.
+pub fn play(move: Move) -> Turn? {
+  turn = @market.play(move) catch _ { return none }
   @turns.push(turn)
+  turn
 }
 
 pub fn take_back() {

@@ -1,12 +1,15 @@
 // Steps and readings that the page tests share.
-import test_tabs { BrowserTab, css, open_tab, role }
+import test_tabs { BrowserTab, css, open_tab, role, wait }
 
 pub fn open_night(seed: Int) -> BrowserTab { open_tab("/?night={seed}") }
 
 pub fn hail(tab: BrowserTab, name: Str) { tab.click(role(:tab, name)) }
 
-// Presses the button that plays a turn.
-pub fn toss(tab: BrowserTab, button: Str) { tab.click(button) }
+// Presses the button that plays a turn, and waits for the coins to land.
+pub fn toss(tab: BrowserTab, button: Str) {
+  tab.click(button)
+  wait(9s)
+}
 
 // `positions` counts along the purse from 1, largest coin first.
 pub fn pick(tab: BrowserTab, positions: [Int]) {

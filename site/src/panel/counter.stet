@@ -3,21 +3,25 @@ import ../commands
 import ../draft
 import ../game
 import ../picture/coin { Handful, Token }
+import ../playback
 import ../rules/cast { Good }
 import ../rules/coins { Coins }
+import ../rules/flight { in_tin }
 import ../rules/market { Market, Move }
+import ../rules/money { Toss }
 import ../rules/terms { Refusal }
 import ../words/phrases
 import ./receipt { ErrandReceipt, Receipt }
 
 pub view Purse(market: Market) {
   is_paying = draft.offer is some(:buy(_) | :break_coin(_))
+  purse = in_tin(:you, market, playback.in_the_air)
   basket = Good.all.filter(good => market.in_basket(good) > 0)
 
   <section class="purse" class.paying={is_paying}>
-    <h2>"Your purse: {market.purse().value()}"</h2>
+    <h2>"Your purse: {purse.value()}"</h2>
     <div class="coins">
-      for position, coin in market.purse().list() key position {
+      for position, coin in purse.list() key position {
         <button
           class="plain"
           aria-label="Coin {position + 1}: {coin.label}"
@@ -37,6 +41,17 @@ pub view Purse(market: Market) {
           .join(", ")}
       </p>
     }
+  </section>
+}
+
+pub view Commentary(toss: Toss) {
+  <section class="forecast">
+    <p>
+      "{phrases.name_of(toss.from)} → "
+      <Handful coins={toss.coins}/>
+      " → {phrases.name_of(toss.to)}"
+    </p>
+    <p><button class="small" on.click={playback.skip()}>"Skip"</button></p>
   </section>
 }
 
@@ -102,9 +117,7 @@ pub view Buttons() {
         else => "Toss"
       }
     </button>
-    <button disabled={game.market.outcome() is not none} on.click={commands.play(:wait)}>
-      "Wait"
-    </button>
+    <button disabled={not commands.can_move} on.click={commands.play(:wait)}>"Wait"</button>
     <button disabled={game.turns.is_empty()} on.click={commands.take_back()}>"Take back"</button>
   </div>
 }

@@ -1,12 +1,14 @@
 // The boat that you've hailed, and all that you can do there.
 import widgets/tabs
+import ../commands
 import ../draft { Offer }
-import ../game
 import ../picture/coin { Handful, Token }
 import ../picture/neon
 import ../picture/people { Portrait }
+import ../playback
 import ../rules/cast { Good, Seller }
 import ../rules/coins { Coin }
+import ../rules/flight { in_tin }
 import ../rules/market { Market, Topic }
 import ../rules/terms
 import ../words/phrases
@@ -36,7 +38,7 @@ pub view Stall(market: Market) {
         {phrases.whereabouts(seller, market)}
       </span>
     </div>
-    <Handful coins={market.tin(seller)}/>
+    <Handful coins={in_tin(:seller(seller), market, playback.in_the_air)}/>
     <Offers seller={seller} market={market}/>
   </tabs.Panel>
 }
@@ -44,7 +46,7 @@ pub view Stall(market: Market) {
 view Offers(seller: Seller, market: Market) {
   breakable = Coin.all.filter(coin => terms.is_breakable(coin) and market.tin(seller).has(coin))
 
-  <fieldset class="offers" aria-label="Offers" disabled={game.market.outcome() is not none}>
+  <fieldset class="offers" aria-label="Offers" disabled={not commands.can_move}>
     <Row title="Buy">
       for good in seller.goods() {
         <Choice offer={:buy(good)} aria-label="Buy {good.noun} for {market.setting.price(good)}">

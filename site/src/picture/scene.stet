@@ -1,16 +1,19 @@
 // The whole picture of the market.
 import ../rules/canal { Rain, mooring, slant }
 import ../rules/cast { Boat, Seller }
+import ../rules/flight { Flight, in_tin }
 import ../rules/market { Market }
 import ./boats
 import ./scenery { Scenery }
+import ./tosses
 
-pub view Scene(market: Market, hailed: Seller, on.hail: Seller) {
+pub view Scene(market: Market, flight: Flight?, hailed: Seller, on.hail: Seller) {
   <div class="scene">
     <svg class="canal" viewBox="0 -40 1200 800" role="group" aria-label="The floating market">
       <Scenery/>
       <Ripples/>
       <Reach rain={market.rain()}/>
+      <tosses.Bed bed={flight?.before.bed else market.money.bed}/>
       for seller in Seller.all {
         <Afloat
           market={market}
@@ -26,7 +29,7 @@ pub view Scene(market: Market, hailed: Seller, on.hail: Seller) {
       }
       <Afloat market={market} boat={:you} class="of-you">
         <boats.YourBoat/>
-        <boats.Tin boat={:you} coins={market.purse()}/>
+        <boats.Tin boat={:you} coins={in_tin(:you, market, flight)}/>
       </Afloat>
       // The tins come after all of the boats, so that no boat can hide a coin.
       for seller in Seller.all {
@@ -38,8 +41,11 @@ pub view Scene(market: Market, hailed: Seller, on.hail: Seller) {
           class.hailed={seller == hailed}
           on.click={on.hail(seller)}
         >
-          <boats.Tin boat={:seller(seller)} coins={market.tin(seller)}/>
+          <boats.Tin boat={:seller(seller)} coins={in_tin(:seller(seller), market, flight)}/>
         </Afloat>
+      }
+      if flight is some(flying) {
+        <tosses.InTheAir key={flying.number} flight={flying} market={market}/>
       }
     </svg>
     <Rainfall rain={market.rain()}/>

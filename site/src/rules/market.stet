@@ -228,7 +228,7 @@ fn Market.settle(edit self, deal: Deal) -> Exchange {
 
   (payer, payee) = (deal.payer, deal.payee)
   is_long = @setting.range(payer, payee, @time) == :long
-  midway = (@setting.position(payer, @time).x + @setting.position(payee, @time).x) / 2
+  midway = @setting.midway(payer, payee, @time)
   paid = @money.toss(payer, payee, deal.paid, is_long, midway)
   back = @money.toss(payee, payer, deal.back, is_long, midway)
   Exchange { paid, back }

@@ -26,6 +26,11 @@ pub fn Setting.position(self, boat: Boat, time: Time) -> Point {
   canal.eddy[(if @is_mirrored { -steps } else { steps }).floor_mod(canal.eddy.size)]
 }
 
+// How far along the canal a coin sinks, if it falls short between these boats.
+pub fn Setting.midway(self, from: Boat, to: Boat, time: Time) -> Int {
+  (@position(from, time).x + @position(to, time).x) / 2
+}
+
 pub fn Setting.range(self, from: Boat, to: Boat, time: Time) -> Range {
   canal.range_between(@position(from, time), @position(to, time), @rains[time])
 }
