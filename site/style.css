@@ -19,6 +19,10 @@
   --secondary: light-dark(#eee, #2b2554);
 }
 
+h1, h2 { font-family: var(--font-heading); outline: none; }
+dialog { width: 40rem; }
+dialog h2 { font-size: 1.6rem; font-style: italic; }
+
 /* Each boat has a color, which follows its owner round the page. */
 .of-you { --tint: #ffd23f; }
 .of-noi { --tint: #9be564; }

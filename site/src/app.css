@@ -11,6 +11,8 @@ h1 { margin: 0 auto 0 0; font-size: 1.4rem; font-style: italic; color: #ffe3c2; 
 .stage { grid-area: stage; container-type: size; }
 .stage :global(.scene) { width: 100cqw; height: 100cqh; }
 
+.tale { grid-area: tale; display: grid; align-items: center; min-height: 5.5rem; padding: 0.4rem max(1rem, 50% - 26rem); }
+
 aside {
   grid-area: panel;
   display: flex;

@@ -1,13 +1,23 @@
 import extra/zoomable { Zoomable }
 import ./draft
+import ./game
 import ./playback
 import ./panel/counter
 import ./panel/stall { Stall }
+import ./panel/tale { Diary, Tale }
+import ./words/story
 import ./picture/scene { Scene }
+
+type Sheet = diary
+
+var sheet: Sheet? = none
 
 view Page() {
   <main class="dark">
-    <header><h1>"The Coin With the Hole"</h1></header>
+    <header>
+      <h1>"The Coin With the Hole"</h1>
+      <button class="ghost small" on.click={@sheet = :diary}>"Diary"</button>
+    </header>
     <div class="stage">
       <Zoomable label="The canal" most={3.0} fills={true}>
         <Scene
@@ -17,6 +27,9 @@ view Page() {
           on.hail={draft.hail(value)}
         />
       </Zoomable>
+    </div>
+    <div class="tale" role="status">
+      <Tale key={game.turns.size} passage={story.latest_passage(game.turns)}/>
     </div>
     <aside aria-label="Your turn" tabindex="-1">
       <Stall market={playback.shown}/>
@@ -28,5 +41,9 @@ view Page() {
       }
       <counter.Buttons/>
     </aside>
+    match @sheet {
+      some(:diary) => <Diary turns={game.turns} on.close={@sheet = none}/>
+      none => {}
+    }
   </main>
 }

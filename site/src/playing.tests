@@ -16,6 +16,13 @@ pub fn pick(tab: BrowserTab, positions: [Int]) {
   for position in positions { tab.click(css(".purse button:nth-child({position})")) }
 }
 
+pub fn buy(tab: BrowserTab, name: Str, offer: Str, positions: [Int]) {
+  hail(tab, name)
+  tab.click("Buy {offer}")
+  pick(tab, positions)
+  toss(tab, "Toss")
+}
+
 // The coins that are drawn within `place`, with an O for the one with the hole.
 pub fn coins_in(tab: BrowserTab, place: Str) -> Text {
   tab.texts(css("{place} .coin")).map(face => if face.is_empty() { "O" } else { face }).join(" ")

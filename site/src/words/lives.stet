@@ -1,0 +1,99 @@
+// What the sellers say. Each has as many confidences as things to sell, so no purchase is silent.
+import ../rules/cast { Good, Seller }
+import ../rules/market { Topic }
+
+const noi: List<Text> = [
+  "“Forty years I’ve sold limes, and never once given wrong change. My mother left me this boat and that habit. My sister got the tree.”",
+  "“A mango tree, by the old landing. She sold the land from under it. The night before the saws came, I rowed over and stole a cutting.”",
+  "“Yes, Daeng. That one, with the earrings. Nineteen years without a word, and every night she buys my limes with the biggest coin she owns.”",
+  "“The cutting fruited this year. They taste just as they did. I keep thinking that there’s one other person alive who would know that.”",
+  "“The hospital never sent a bill for Mother, you know. I always took it for a clerk’s mistake.” She counts the same coin twice.",
+  "“The land was sold that same spring.” She watches the pink awning for a long while. “Oh, the stupid, stupid woman. She could have said.”",
+]
+
+const daeng: List<Text> = [
+  "“You have taste. Some people sell fruit as though it were a punishment.” She says it loudly, in the direction of the limes.",
+  "“I don’t even like limes. I have eleven jars of them, salted. But she has to look at me while she counts out the change.”",
+  "“These? Glass, darling. The real ones went the same year as the orchard. One keeps the ears.”",
+  "“Our mother was ill for a long time, and it wasn’t cheap. Somebody had to be the one who sold things.”",
+  "“Tell her? She did the nursing. Three years of nights. Let her have been the good one. I can afford it.”",
+  "“She used to do my hair, on the way to school, standing up in the boat.” She pats it. “It has never been right since.”",
+]
+
+const heng: List<Text> = [
+  "“This broth has been on the fire for thirty-one years. My wife started it. I only add water and try not to get in its way.”",
+  "“She never wrote anything down. A pinch, she said. But she had very small fingers, so I’ve had to do some mathematics.”",
+  "“In the great flood I had two hands. One took the pot, and one took her photograph. I hear that the furniture reached the sea.”",
+  "“It’s short of something. I think it’s lime. It isn’t lime. But I go on buying limes, because then it might be.”",
+  "“The coffee boy does his sums by my stove. I make too much, and he helps me out. Every night I make too much. Careless.”",
+  "“Last week I let him salt it.” He holds up a finger and thumb, very close together. “Small fingers. I had to go and sit down.”",
+]
+
+const somchai: List<Text> = [
+  "“A pomelo is mostly rind. You have to be patient, to get to what it means.” Behind him, under a tarpaulin, are some hundreds of unlit candles.",
+  "“Small coins? Never keep them. If I had the right money, we’d be even. And when two people are even, what is there to row over for?”",
+  "“I have a speech. I’ve had it for six years. I get as far as ‘Mali,’ and she says ‘Yes?’ and I say, ‘One candle, please.’”",
+]
+
+const mali: List<Text> = [
+  "“Every lantern has a word painted inside, which shows when it’s lit. It’s the same word in all of them. But he only ever buys candles.”",
+  "“I write down all that I owe him.” The book is very thick. Beside each sum she has noted the weather, and what he was wearing.",
+  "“Each evening I give my small coins to the temple. The monks think I’m devout. I just can’t risk having change.”",
+  "“I was married once, to a man who made speeches. It’s left me with a great weakness for people who can’t finish a sentence.”",
+  "“The year my workshop burned, he bought nine candles a night. He said that he’d taken up reading.”",
+  "“If somebody were to sell him a lantern, I couldn’t stop them. It’s a free market.” She is holding your sleeve rather tightly.",
+]
+
+const lek: List<Text> = [
+  "“I’m the manager. Mom’s the owner, but she’s working in the city until New Year.” He is eleven, and is sitting on his homework.",
+  "“I’m saving for the night bus. I had the whole fare once, but then I worked out that I’d also need the fare back.”",
+  "“Old Heng can’t judge portions at all, it’s sad. I eat the extra so that he won’t feel bad. Don’t tell him.”",
+]
+
+pub fn confidences(seller: Seller) -> List<Text> {
+  match seller {
+    :noi => noi
+    :daeng => daeng
+    :heng => heng
+    :somchai => somchai
+    :mali => mali
+    :lek => lek
+  }
+}
+
+pub table on_buying(good: Good) -> Str {
+  :limes     => "He squeezes one into the pot, tastes, and shuts his eyes. “Closer,” he says."
+  :mango     => "She bites it to find fault, and stops. “This is Mother’s tree,” she says. “That’s impossible. This is Mother’s tree.”"
+  :rambutans => "“For the staff,” he says gravely, and eats them."
+  :pineapple => "“Hers, is it? I only want to see how bad they’ve got.” She turns it over. “She’s still cutting toward her thumb. She’ll hurt herself.”"
+  :dumplings => "“I’ve dined already, of course.” They are gone before you have put the money away."
+  :noodles   => "“So this is what they cost.” He frowns across at Old Heng, and starts a long sum on the back of his hand."
+  :pomelo    => "She holds it in her lap like a cat. “Did he say anything? No. No, he wouldn’t. How did he not say it?”"
+  :candle    => "He stands it before a water-stained photograph, and turns her a little, so that she can see the pot."
+  :lantern   => "He lights it with one of his many candles. A word comes up through the paper, in her brushwork. It’s SOMCHAI. He takes off his hat."
+  :coffee    => "“That child makes it stronger every week.” She warms her hands on it, and looks almost comfortable."
+}
+
+pub table on_breaking(seller: Seller) -> Str {
+  :noi     => "“Small coins! How thoughtful.” She pats the tin. You have a feeling that she has seen this done better."
+  :daeng   => "“If you must. I only keep the large ones to annoy somebody.”"
+  :heng    => "“Good. I like to give Noi the exact money. It’s the only thing that makes her smile.”"
+  :somchai => "He is too polite to refuse. He looks at the smaller coins as if they were bad news from a doctor."
+  :mali    => "“How kind,” she says, in the voice of someone who has been handed a live eel."
+  :lek     => "“There’s normally a fee,” he says, “but you look as if you’re having a hard night.”"
+}
+
+pub table answer(seller: Seller, topic: Topic) -> Str {
+  :noi     | :the_coin    => "“Your grandmother’s? Then you know it can’t be sold or given, or the luck runs out through the hole. It goes as correct change, or it stays.”"
+  :daeng   | :the_coin    => "“I pay Noi with my largest coin. If it’s too large, she sends me off. Break it for me, darling, and I’ll empty her tin for you.”"
+  :heng    | :the_coin    => "“Plain 2s go first, so drain those. Or drain the 1s. With a 1, six is 5 and 1. Without, it’s three 2s. That’s cookery.”"
+  :somchai | :the_coin    => "“Your grandmother once looked at me through that hole and said, ‘Get on with it.’ I’ve often wondered what she meant.”"
+  :mali    | :the_coin    => "“Don’t take it in a long toss with two bigger coins. The smallest falls short, and this canal has never given anything back.”"
+  :lek     | :the_coin    => "“Business advice? Buy with your small coins, and sell for a big one. Big ones are what pull change. That’s free, this once.”"
+  :noi     | :the_candles => "“Six years of wrong change. It gives me a rash. But put small coins in either tin and it’s over, and I find I’d mind.”"
+  :daeng   | :the_candles => "“It’s the only theater we have. Take away his excuse and he’ll bolt, unless he has been given a better one first.”"
+  :heng    | :the_candles => "“A debt is a kind of rope. Some people can’t say ‘stay,’ so they say ‘owe me.’”"
+  :somchai | :the_candles => "“I use a lot of candles. It’s dark, at night. She never has change, so I have to keep going back. It’s a great nuisance.” He is radiant."
+  :mali    | :the_candles => "“I don’t know what he does with them. His boat has never once been lit by one. What that man needs is a lantern.”"
+  :lek     | :the_candles => "“Easy. Sell him one of her lanterns, and fix his change too, so he can’t hide behind it. I’d do it, but I have school.”"
+}
