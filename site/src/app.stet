@@ -1,8 +1,10 @@
 import extra/zoomable { Zoomable }
+import widgets/tooltips
 import ./draft
 import ./game
 import ./playback
 import ./panel/counter
+import ./panel/hours { Hours }
 import ./panel/stall { Stall }
 import ./panel/tale { Diary, Tale }
 import ./words/story
@@ -18,6 +20,7 @@ view Page() {
       <h1>"The Coin With the Hole"</h1>
       <button class="ghost small" on.click={@sheet = :diary}>"Diary"</button>
     </header>
+    <Hours market={playback.shown}/>
     <div class="stage">
       <Zoomable label="The canal" most={3.0} fills={true}>
         <Scene
@@ -45,5 +48,6 @@ view Page() {
       some(:diary) => <Diary turns={game.turns} on.close={@sheet = none}/>
       none => {}
     }
+    <tooltips.Tooltips/>
   </main>
 }
