@@ -4,6 +4,7 @@ import ./draft
 import ./game
 import ./playback
 import ./panel/counter
+import ./panel/finale { Closing }
 import ./panel/hours { Hours }
 import ./panel/stall { Stall }
 import ./panel/tale { Diary, Tale }
@@ -39,6 +40,8 @@ view Page() {
       <counter.Purse market={playback.shown}/>
       if playback.in_the_air is some(flight) {
         <counter.Commentary toss={flight.toss}/>
+      } else if game.market.outcome() is not none {
+        <Closing market={game.market}/>
       } else {
         <counter.Forecast/>
       }

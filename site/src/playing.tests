@@ -23,6 +23,17 @@ pub fn buy(tab: BrowserTab, name: Str, offer: Str, positions: [Int]) {
   toss(tab, "Toss")
 }
 
+// Makes a deal for which there are no coins to pick.
+pub fn deal(tab: BrowserTab, name: Str, offer: Str, button: Str) {
+  hail(tab, name)
+  tab.click(offer)
+  toss(tab, button)
+}
+
+pub fn wait_turns(tab: BrowserTab, count: Int) {
+  for _ in 0..count { toss(tab, "Wait") }
+}
+
 // The coins that are drawn within `place`, with an O for the one with the hole.
 pub fn coins_in(tab: BrowserTab, place: Str) -> Text {
   tab.texts(css("{place} .coin")).map(face => if face.is_empty() { "O" } else { face }).join(" ")

@@ -65,6 +65,8 @@ pub fn Market.stock(self, good: Good) -> Int { stock_at_dusk - @bought[Int(good)
 
 pub fn Market.in_basket(self, good: Good) -> Int { @bought[Int(good)] - @sold[Int(good)] }
 
+pub fn Market.has_sold(self, good: Good) -> Bool { @sold[Int(good)] > 0 }
+
 pub fn Market.rain(self) -> Rain { @setting.rains[@time] }
 
 pub fn Market.range_to(self, seller: Seller) -> Range {

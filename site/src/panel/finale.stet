@@ -1,0 +1,41 @@
+// What you're told when the night is over.
+import widgets/dialog
+import ../picture/coin { Token }
+import ../picture/people { Portrait }
+import ../rules/market { Market }
+import ../words/endings { Ending, endings_of, epilogue }
+
+// This takes the forecast's place in the panel, and opens the ending as it appears.
+pub view Closing(market: Market) {
+  var is_open = true
+
+  <section class="closing">
+    <p>"The night is over."</p>
+    <button on.click={@is_open = true}>"Read the ending"</button>
+  </section>
+  if @is_open {
+    <Finale reached={endings_of(market)} on.close={@is_open = false}/>
+  }
+}
+
+view Finale(reached: [Ending], on.close) {
+  <dialog.Dialog aria-label="How the night ended" on.close={on.close()}>
+    for ending in reached {
+      if ending.subject is some(seller) {
+        <article class="meanwhile of-{seller.name}">
+          <Portrait seller={seller}/>
+          <div><h3>{ending.title}</h3><p>{epilogue(ending)}</p></div>
+        </article>
+      } else {
+        <article class="verdict ending-{ending.name}">
+          <div class="vignette"><Token coin={:holed}/></div>
+          <h2 tabindex="-1" autofocus>{ending.title}</h2>
+          <p>{epilogue(ending)}</p>
+        </article>
+      }
+    }
+    <footer>
+      <button on.click={on.close()}>"Look around"</button>
+    </footer>
+  </dialog.Dialog>
+}

@@ -1,0 +1,45 @@
+import test_tabs { BrowserTab, css }
+import ../playing { buy, deal, hail, open_night, tin, toss, wait_turns }
+
+with test_tabs
+
+fn endings_shown(tab: BrowserTab) -> List<Text> { tab.texts(css("dialog h2, dialog h3")) }
+
+test "the coin comes home as change, and the courtship goes on as it was" {
+  tab = open_night(1)
+  buy(tab, "Lek", "a coffee for 3", [2, 3])
+  wait_turns(tab, 2)
+  buy(tab, "Noi", "limes for 3", [1])
+  deal(tab, "Noi", "Sell a coffee for 5", "Sell")
+  deal(tab, "Heng", "Break a 5", "Toss")
+  buy(tab, "Noi", "limes for 3", [1])
+  expect endings_shown(tab) == ["Correct Change", "Still Owing"] and tin(tab, "you").has('O')
+
+  tab.click("Look around")
+  expect tab.is_disabled("Wait") and tab.is_disabled("Buy limes for 3")
+  tab.click("Take back")
+  buy(tab, "Noi", "limes for 3", [1])
+  expect endings_shown(tab) == ["Correct Change", "Still Owing"]
+}
+
+test "small coins in Somchai's tin spoil it, and you're warned first" {
+  tab = open_night(1)
+  buy(tab, "Lek", "a coffee for 3", [1])
+  wait_turns(tab, 8)
+  hail(tab, "Somchai")
+  tab.click("Break a 5")
+  expect tab.is_visible("This would fix Somchai’s change.")
+  toss(tab, "Toss")
+  wait_turns(tab, 8)
+  expect endings_shown(tab) == ["In Circulation", "Even"]
+}
+
+test "fixing his change does no harm once he has the lantern" {
+  tab = open_night(1)
+  buy(tab, "Lek", "a coffee for 3", [1])
+  wait_turns(tab, 7)
+  buy(tab, "Mali", "a lantern for 9", [1, 2, 3])
+  deal(tab, "Somchai", "Sell a lantern for 10", "Sell")
+  wait_turns(tab, 8)
+  expect endings_shown(tab) == ["In Circulation", "One Rope"]
+}
