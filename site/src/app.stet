@@ -6,12 +6,13 @@ import ./playback
 import ./panel/counter
 import ./panel/finale { Closing }
 import ./panel/hours { Hours }
+import ./panel/nights { Nights }
 import ./panel/stall { Stall }
 import ./panel/tale { Diary, Tale }
 import ./words/story
 import ./picture/scene { Scene }
 
-type Sheet = diary
+type Sheet = diary | nights
 
 var sheet: Sheet? = none
 
@@ -19,6 +20,7 @@ view Page() {
   <main class="dark">
     <header>
       <h1>"The Coin With the Hole"</h1>
+      <button class="ghost small" on.click={@sheet = :nights}>"Night {game.seed}"</button>
       <button class="ghost small" on.click={@sheet = :diary}>"Diary"</button>
     </header>
     <Hours market={playback.shown}/>
@@ -49,6 +51,7 @@ view Page() {
     </aside>
     match @sheet {
       some(:diary) => <Diary turns={game.turns} on.close={@sheet = none}/>
+      some(:nights) => <Nights on.close={@sheet = none}/>
       none => {}
     }
     <tooltips.Tooltips/>

@@ -3,8 +3,15 @@ import ./draft
 import ./game
 import ./playback
 import ./rules/market { Move }
+import ./rules/night { Seed }
 
 pub live can_move = game.market.outcome() is none and playback.in_the_air is none
+
+pub fn start(seed: Seed) {
+  playback.skip()
+  game.start(seed)
+  draft.clear()
+}
 
 pub fn play(move: Move) {
   if not @can_move { return }

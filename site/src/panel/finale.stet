@@ -1,8 +1,12 @@
 // What you're told when the night is over.
 import widgets/dialog
+import ../commands
+import ../game
 import ../picture/coin { Token }
 import ../picture/people { Portrait }
 import ../rules/market { Market }
+import ../rules/night { last_seed }
+import ./nights { Collection }
 import ../words/endings { Ending, endings_of, epilogue }
 
 // This takes the forecast's place in the panel, and opens the ending as it appears.
@@ -34,8 +38,13 @@ view Finale(reached: [Ending], on.close) {
         </article>
       }
     }
+    <Collection/>
     <footer>
       <button on.click={on.close()}>"Look around"</button>
+      <button on.click={commands.start(game.seed)}>"Try this night again"</button>
+      <button class="primary" on.click={commands.start(game.seed % last_seed + 1)}>
+        "Next night"
+      </button>
     </footer>
   </dialog.Dialog>
 }

@@ -1,4 +1,5 @@
 // How a night turns out: for the coin, for Somchai and Mali, and for anyone else you've touched.
+import json { Json }
 import ../rules/cast { Seller }
 import ../rules/market { Market, Outcome }
 
@@ -13,6 +14,8 @@ pub table Ending | title: Str           | subject: Seller? {
   sisters        | "Mother’s Tree"      | :daeng
   portions       | "Portions"           | :lek
 }
+
+Ending is Json
 
 pub table epilogue(ending: Ending) -> Str {
   :correct_change => "It lands in your palm, wet and a little warm. At breakfast, Grandmother holds it up and looks at you through it. “Good,” she says. “It likes to get out now and then. Who did you meet?”"

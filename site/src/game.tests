@@ -1,0 +1,55 @@
+import test_tabs { css, open_tab }
+import ./playing { buy, open_night, tin, wait_turns }
+
+with test_tabs
+
+test "a night carries on after a reload, and can still be taken back" {
+  tab = open_night(1)
+  buy(tab, "Lek", "a coffee for 3", [1])
+  tab.reload()
+  expect tin(tab, "you") == "5 2 2 1 1" and tab.has_text(css(".tale"), "I’m the manager")
+  tab.click("Take back")
+  tab.reload()
+  expect tin(tab, "you") == "10 2 1 1"
+}
+
+test "a link to another night starts at dusk, and a bad one carries on with the saved night" {
+  tab = open_night(1)
+  wait_turns(tab, 2)
+  tab.visit("/?night=2")
+  expect tab.is_visible("Night 2") and tab.is_visible("9:00 pm")
+  tab.visit("/?night={each("0", "10000", "limes")}")
+  expect tab.is_visible("Night 1") and tab.is_visible("10:00 pm")
+}
+
+test "a saved move that breaks the rules is dropped, with all that follow it" {
+  tab = open_night(1)
+  forged = Progress { moves: [:wait, :sell(:mango), :wait] }
+  tab.store(:local, "progress", json.encode(forged))
+  tab.reload()
+  expect tab.is_visible("9:30 pm") and tin(tab, "you") == "10 2 1 1"
+}
+
+test "a night is chosen by its number" {
+  tab = open_night(1)
+  wait_turns(tab, 1)
+  tab.click("Night 1")
+  tab.type("Night number", "0")
+  expect tab.is_disabled("Start at dusk")
+  tab.type("Night number", "77")
+  tab.click("Start at dusk")
+  expect tab.is_visible("Night 77") and tab.is_visible("9:00 pm")
+  expect tab.address() == "/?night=77"
+}
+
+test "endings are kept from night to night, and each counts once" {
+  tab = open_night(9999)
+  wait_turns(tab, 18)
+  tab.click("Try this night again")
+  wait_turns(tab, 18)
+  tab.click("Next night")
+  tab.reload()
+  tab.click("Night 1")
+  expect tab.texts(css(".found")) == ["In Circulation", "Still Owing"]
+  expect tab.is_visible("You’ve found 2 of 9 endings.")
+}
