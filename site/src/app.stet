@@ -46,6 +46,7 @@ view Page() {
         <Closing market={game.market}/>
       } else {
         <counter.Forecast/>
+        <counter.Grandmother/>
       }
       <counter.Buttons/>
     </aside>

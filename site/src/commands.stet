@@ -1,4 +1,5 @@
 // What the page's buttons do, where that touches more than one part of its state.
+import ./advice
 import ./draft
 import ./game
 import ./playback
@@ -10,7 +11,7 @@ pub live can_move = game.market.outcome() is none and playback.in_the_air is non
 pub fn start(seed: Seed) {
   playback.skip()
   game.start(seed)
-  draft.clear()
+  clear_counter()
 }
 
 pub fn play(move: Move) {
@@ -18,11 +19,16 @@ pub fn play(move: Move) {
   before = game.market
   turn = game.play(move) else return
   playback.show(turn, before)
-  draft.clear()
+  clear_counter()
 }
 
 pub fn take_back() {
   playback.skip()
   game.take_back()
+  clear_counter()
+}
+
+fn clear_counter() {
   draft.clear()
+  advice.forget()
 }

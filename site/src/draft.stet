@@ -59,6 +59,21 @@ pub fn toggle(position: Int) {
   if @picked.has(position) { @picked.swap_remove(position) } else { @picked.add(position) }
 }
 
+// Sets everything up so that one press plays this move.
+pub fn prepare(suggested: Move) {
+  clear()
+  @hailed = suggested.hailed() else @hailed
+  @offer = match suggested {
+    :buy(good, _) => :buy(good)
+    :sell(good) => :sell(good)
+    :break_coin(_, large, _) => :break_coin(large)
+    :ask(_, topic) => :ask(topic)
+    :wait => none
+  }
+
+  if suggested is :buy(_, coins) | :break_coin(_, _, coins) { pick_up(coins) }
+}
+
 fn pick_up(coins: Coins) {
   for position, coin in @purse {
     if @purse[..position].count(earlier => earlier == coin) < coins.count(coin) {

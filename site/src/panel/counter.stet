@@ -1,4 +1,5 @@
 // Your side of a deal: the coins that you pick, what would come of it, and the buttons.
+import ../advice
 import ../commands
 import ../draft
 import ../game
@@ -104,6 +105,24 @@ fn change_if_near(move: Move, market: Market) -> Coins? {
   }
 
   if change.size() > 0 { change } else { none }
+}
+
+pub view Grandmother() {
+  <section class="grandmother" aria-live="polite">
+    match advice.given {
+      some(:stumped) => <p class="advice">
+        "“I can’t see a way from here. Take back a turn or two.”"
+      </p>
+      some(:play(move, turns)) if move == draft.move => {
+        verb = if move == :wait { "Wait" } else { "This" }
+        <p class="advice">
+          "“{verb}, child. It could be home in {turns.with_noun("turn", "turns")}.”"
+        </p>
+      }
+      else => {}
+    }
+    <button class="link" on.click={advice.ask()}>"What would Grandmother do?"</button>
+  </section>
 }
 
 pub view Buttons() {
