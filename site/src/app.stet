@@ -1,28 +1,50 @@
+// The page's layout, its keys and its dialogs.
+import site
 import extra/zoomable { Zoomable }
+import widgets/shortcuts { Command }
 import widgets/tooltips
+import ./commands
 import ./draft
 import ./game
-import ./playback
 import ./panel/counter
 import ./panel/finale { Closing }
+import ./panel/help { Help }
 import ./panel/hours { Hours }
 import ./panel/nights { Nights }
 import ./panel/stall { Stall }
 import ./panel/tale { Diary, Tale }
-import ./words/story
 import ./picture/scene { Scene }
+import ./playback
+import ./words/story
 
-type Sheet = diary | nights
+const config = site.Config { base: "./" }
+
+type Sheet = diary | nights | help
+type Shortcut = deal | wait | take_back
+
+const keys: List<Command<Shortcut>> = [
+  Command { id: :deal, label: "Toss, sell or ask", keys: "t" },
+  Command { id: :wait, label: "Wait a turn", keys: "w" },
+  Command { id: :take_back, label: "Take back a turn", keys: "z" },
+]
 
 var sheet: Sheet? = none
+var listener = shortcuts.Listener()
+
+fn run(shortcut: Shortcut) {
+  match shortcut {
+    :deal => if draft.offer is not none { commands.play(draft.move) }
+    :wait => commands.play(:wait)
+    :take_back => commands.take_back()
+  }
+}
 
 view Page() {
-  <main class="dark">
-    <header>
-      <h1>"The Coin With the Hole"</h1>
-      <button class="ghost small" on.click={@sheet = :nights}>"Night {game.seed}"</button>
-      <button class="ghost small" on.click={@sheet = :diary}>"Diary"</button>
-    </header>
+  <main
+    class="dark"
+    on.keydown={if @listener.press(event, keys) is some(shortcut) { run(shortcut) }}
+  >
+    <Masthead/>
     <Hours market={playback.shown}/>
     <div class="stage">
       <Zoomable label="The canal" most={3.0} fills={true}>
@@ -37,24 +59,41 @@ view Page() {
     <div class="tale" role="status">
       <Tale key={game.turns.size} passage={story.latest_passage(game.turns)}/>
     </div>
-    <aside aria-label="Your turn" tabindex="-1">
-      <Stall market={playback.shown}/>
-      <counter.Purse market={playback.shown}/>
-      if playback.in_the_air is some(flight) {
-        <counter.Commentary toss={flight.toss}/>
-      } else if game.market.outcome() is not none {
-        <Closing market={game.market}/>
-      } else {
-        <counter.Forecast/>
-        <counter.Grandmother/>
-      }
-      <counter.Buttons/>
-    </aside>
-    match @sheet {
-      some(:diary) => <Diary turns={game.turns} on.close={@sheet = none}/>
-      some(:nights) => <Nights on.close={@sheet = none}/>
-      none => {}
-    }
+    <Panel/>
+    if @sheet is some(open) { <OpenSheet open={open}/> }
     <tooltips.Tooltips/>
   </main>
+}
+
+view Masthead() {
+  <header>
+    <h1>"The Coin With the Hole"</h1>
+    <button class="ghost small" on.click={@sheet = :nights}>"Night {game.seed}"</button>
+    <button class="ghost small" on.click={@sheet = :diary}>"Diary"</button>
+    <button class="small" on.click={@sheet = :help}>"How to play"</button>
+  </header>
+}
+
+view Panel() {
+  <aside aria-label="Your turn" tabindex="-1">
+    <Stall market={playback.shown}/>
+    <counter.Purse market={playback.shown}/>
+    if playback.in_the_air is some(flight) {
+      <counter.Commentary toss={flight.toss}/>
+    } else if game.market.outcome() is not none {
+      <Closing market={game.market}/>
+    } else {
+      <counter.Forecast/>
+      <counter.Grandmother/>
+    }
+    <counter.Buttons/>
+  </aside>
+}
+
+view OpenSheet(open: Sheet) {
+  match open {
+    :diary => <Diary turns={game.turns} on.close={@sheet = none}/>
+    :nights => <Nights on.close={@sheet = none}/>
+    :help => <Help on.close={@sheet = none}><shortcuts.Sheet commands={keys}/></Help>
+  }
 }

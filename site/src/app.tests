@@ -1,5 +1,5 @@
 // These play night 1, and their answers are worked out by hand from the tins in the first test.
-import test_tabs { css }
+import test_tabs { css, wait }
 import ./playing { coins_in, hail, open_night, pick, tin, toss }
 
 with test_tabs
@@ -75,4 +75,37 @@ test "breaking a coin picks the small ones for you, and turns can be taken back"
   tab.click("Take back")
   expect tin(tab, "you") == "10 2 1 1" and tin(tab, "mali") == "5 5"
   expect tab.is_disabled("Take back")
+}
+
+test "the holder's stall counts the plain 2s that are in the way" {
+  tab = open_night(1)
+  expect tab.has_text(css(".forecast"), "Auntie Noi will give 5 plain 2s before Grandmother’s.")
+  hail(tab, "Lek")
+  expect not tab.has_text(css(".forecast"), "plain 2s")
+}
+
+test "keys deal, wait and take back, but not from behind a dialog" {
+  tab = open_night(1)
+  tab.press("t")
+  tab.click("How to play")
+  tab.press("w")
+  tab.click("Close")
+  expect tab.is_disabled("Take back")
+
+  // The second press comes while Somchai's coin is in the air.
+  tab.press("w")
+  tab.press("w")
+  wait(5s)
+  expect tab.is_visible("9:30 pm")
+  tab.press("z")
+  hail(tab, "Lek")
+  tab.click("About the coin")
+  tab.press("t")
+  expect tab.has_text(css(".tale"), "Business advice?")
+}
+
+test "random clicking breaks nothing" {
+  tab = open_night(1)
+  tab.run_random_steps(150)
+  expect tab.count(css(".scene .coin-holed")) == 1
 }

@@ -5,7 +5,7 @@ import ../draft
 import ../game
 import ../picture/coin { Handful, Token }
 import ../playback
-import ../rules/cast { Good }
+import ../rules/cast { Good, Seller }
 import ../rules/coins { Coins }
 import ../rules/flight { in_tin }
 import ../rules/market { Market, Move }
@@ -79,10 +79,26 @@ pub view Forecast() {
         }
       }
     }
+    if draft.offer is none and game.market.holder() == draft.hailed {
+      <Obstacle holder={draft.hailed}/>
+    }
     if draft.offer is some(:buy(good)) {
       <p class="tip">"{good.buyer.title} pays {good.offer} for {good.noun}."</p>
     }
   </section>
+}
+
+view Obstacle(holder: Seller) {
+  twos = game.market.tin(holder).twos
+
+  <p class="obstacle">
+    if twos > 0 {
+      "{holder.title} will give {twos.with_noun("plain 2", "plain 2s")} before Grandmother’s. "
+      "Pay with large coins to draw change out."
+    } else {
+      "The next 2 that {holder.title} gives in change is Grandmother’s."
+    }
+  </p>
 }
 
 view Refused(refusal: Refusal) {

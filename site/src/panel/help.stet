@@ -1,0 +1,43 @@
+// The rules, as the player reads them.
+import widgets/dialog
+import ../picture/coin { Handful }
+import ../rules/coins { Coins }
+
+pub view Help(children: view(), on.close) {
+  <dialog.Dialog aria-label="How to play" on.close={on.close()}>
+    <h2 tabindex="-1" autofocus>"The customs of the market"</h2>
+    <dl class="customs">
+      <dt>"The coin"</dt>
+      <dd>
+        <Handful coins={Coins { holed: 1 }}/>
+        " counts as a 2, and leaves a tin only as correct change. Get it back in 18 turns."
+      </dd>
+      <dt>"Change"</dt>
+      <dd>
+        "Sellers give the fewest coins that they can, and plain 2s before Grandmother’s. So 6 is "
+        <Handful coins={Coins { fives: 1, ones: 1 }}/>
+        ", but once the 1s are gone it’s "
+        <Handful coins={Coins { twos: 3 }}/>
+        ". There’s no sale if they can’t make your change, or if you offer a coin that the price doesn’t need."
+      </dd>
+      <dt>"Large coins"</dt>
+      <dd>
+        "They draw small ones out. To get more, sell what you’ve bought to whoever wants it, or break a seller’s large coin with your small ones."
+      </dd>
+      <dt>"Reach"</dt>
+      <dd>
+        "A boat is in reach when the float on its waterline is inside the "
+        <b class="long">"dashed ring"</b>
+        ", which shrinks in heavy rain. Beyond the "
+        <b class="easy">"solid ring"</b>
+        " it’s a long toss, and a handful of three or more loses its smallest to the canal. A coin thrown is a coin paid."
+      </dd>
+      <dt>"The others"</dt>
+      <dd>
+        "Sellers buy from each other too, so the coin may change boats. The strip of hours has a dot for each errand, and a ring when the boat that has the coin will be in reach."
+      </dd>
+    </dl>
+    children()
+    <footer><button class="primary" on.click={on.close()}>"Close"</button></footer>
+  </dialog.Dialog>
+}
