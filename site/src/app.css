@@ -27,6 +27,11 @@ aside {
 
 @media (max-width: 56rem) {
   main { grid-template: "header" "hours" "stage" "tale" "panel" / minmax(0, 1fr); height: auto; }
-  .stage { aspect-ratio: 3 / 2; }
+  .stage { aspect-ratio: 3 / 2; scroll-margin-top: 9rem; }
   aside { overflow: visible; border-left: 0; }
+}
+
+@media (max-width: 34rem) {
+  h1 { width: 100%; }
+  header { justify-content: space-between; }
 }

@@ -46,7 +46,7 @@ view Page() {
   >
     <Masthead/>
     <Hours market={playback.shown}/>
-    <div class="stage">
+    <div id="stage" class="stage">
       <Zoomable label="The canal" most={3.0} fills={true}>
         <Scene
           market={playback.shown}

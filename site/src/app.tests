@@ -1,6 +1,6 @@
 // These play night 1, and their answers are worked out by hand from the tins in the first test.
 import test_tabs { css, wait }
-import ./playing { coins_in, hail, open_night, pick, tin, toss }
+import ./playing { buy, coins_in, hail, open_night, pick, tin, toss }
 
 with test_tabs
 
@@ -105,7 +105,17 @@ test "keys deal, wait and take back, but not from behind a dialog" {
 }
 
 test "random clicking breaks nothing" {
+  set_time_limit(4m)
   tab = open_night(1)
   tab.run_random_steps(150)
   expect tab.count(css(".scene .coin-holed")) == 1
+}
+
+test "on a phone the page fits, and a toss brings the picture back into view" {
+  set_time_limit(2m)
+  tab = open_night(1)
+  tab.resize(360, 640)
+  buy(tab, "Lek", "a coffee for 3", [1])
+  expect not tab.overflows_horizontally(css("html"))
+  expect tab.bounding_box(css(".stage")).y >= 0.0
 }

@@ -20,6 +20,9 @@ pub fn play(move: Move) {
   turn = game.play(move) else return
   playback.show(turn, before)
   clear_counter()
+
+  // On a phone, the picture has been scrolled away to reach the purse.
+  Window.scroll_into_view("stage")
 }
 
 pub fn take_back() {

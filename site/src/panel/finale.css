@@ -5,7 +5,7 @@ p { margin: 0; font: 1.05rem/1.4 var(--font-heading); }
 .verdict { display: grid; gap: 0.5rem; text-align: center; }
 .verdict h2 { margin: 0; font-size: 2rem; }
 .vignette { display: grid; place-items: center; height: 9rem; overflow: hidden; border-radius: 0.7rem; --token: 5.5rem; }
-.ending-correct_change .vignette { background: radial-gradient(circle, #ffd98a, #c2416b 28%, #1a1638 70%); }
+.ending-correct_change .vignette { background: radial-gradient(circle, #fff3cf, #f2a65a 14%, #8f3468 42%, #2c1d55); }
 .ending-correct_change :global(svg) { animation: come-home 1.4s ease-out; }
 .ending-canal_keeps_it .vignette { background: linear-gradient(#1b5468, #08293b 75%, #071a24 76%); }
 .ending-canal_keeps_it :global(svg) { transform: translateY(2.7rem) scale(0.7, 0.4); opacity: 0.7; }

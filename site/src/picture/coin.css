@@ -6,10 +6,11 @@
 .coin-five { --metal: #e3e9f2; --rim: #8b97ab; }
 .coin-ten { --metal: #9ad8f5; --rim: #eaf6ff; }
 .coin-twenty { --metal: #8fe3b4; --rim: #f6d365; }
-.coin-holed { --metal: #ff5470; --rim: #ffe9a8; }
+.coin-holed { --metal: #e0405a; --rim: #ffe9a8; }
 
-.hole { fill: #0b0d22; }
-.halo { fill: #ff547055; animation: pulse 1.4s ease-in-out infinite alternate; }
+.coin-holed .metal { stroke-width: 1.3; }
+.beading { fill: none; stroke: var(--rim); stroke-width: 1.7; stroke-linecap: round; stroke-dasharray: 0 1; }
+.halo { fill: none; stroke: #ff547088; stroke-width: 5; animation: pulse 1.4s ease-in-out infinite alternate; }
 
 .token { width: var(--token, 1.75rem); height: var(--token, 1.75rem); overflow: visible; flex: none; }
 .handful { display: inline-flex; flex-wrap: wrap; gap: 1px; vertical-align: middle; }

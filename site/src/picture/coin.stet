@@ -12,13 +12,13 @@ table radius(coin: Coin) -> F64 {
 pub view Face(coin: Coin) {
   <g class="coin coin-{coin.name}">
     if coin == :holed {
-      <circle class="halo" r="19"/>
+      <circle class="halo" r="15.5"/>
       <path
         class="metal"
         fill-rule="evenodd"
-        d="M-13 0a13 13 0 1 0 26 0a13 13 0 1 0-26 0M-4.5-4.5h9v9h-9z"
+        d="M-13 0a13 13 0 1 0 26 0a13 13 0 1 0-26 0M-5 0a5 5 0 1 0 10 0a5 5 0 1 0-10 0"
       />
-      <path class="hole" d="M-4-4h8v8h-8z"/>
+      <circle class="beading" r="9" pathLength="12"/>
     } else {
       <circle class="metal" r={radius(coin)}/>
       <text y="5">"{coin.value}"</text>

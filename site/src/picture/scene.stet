@@ -3,6 +3,7 @@ import ../rules/canal { Rain, mooring, slant }
 import ../rules/cast { Boat, Seller }
 import ../rules/flight { Flight, in_tin }
 import ../rules/market { Market }
+import ../rules/setting { Time, turns_in_night }
 import ./boats
 import ./scenery { Scenery }
 import ./tosses
@@ -48,9 +49,13 @@ pub view Scene(market: Market, flight: Flight?, hailed: Seller, on.hail: Seller)
         <tosses.InTheAir key={flying.number} flight={flying} market={market}/>
       }
     </svg>
+    <div class="daybreak" style.opacity={daylight(market.time)}></div>
     <Rainfall rain={market.rain()}/>
   </div>
 }
+
+// The sky pales over the last three hours.
+fn daylight(time: Time) -> F64 { F64(max(time + 6 - turns_in_night, 0)) / 6.0 }
 
 view Afloat(market: Market, boat: Boat, children: view(), ...g) {
   at = market.setting.position(boat, market.time)
