@@ -11,6 +11,9 @@ h1 { margin: 0 auto 0 0; font-size: 1.4rem; font-style: italic; color: #ffe3c2; 
 .stage { grid-area: stage; container-type: size; }
 .stage :global(.scene) { width: 100cqw; height: 100cqh; }
 
+/* In their usual corner, these would hide coins on the canal bed. */
+.stage :global(.zoomable-buttons) { inset: 0.2rem 0.2rem auto auto; scale: 0.85; transform-origin: top right; }
+
 .tale { grid-area: tale; display: grid; align-items: center; min-height: 5.5rem; padding: 0.4rem max(1rem, 50% - 26rem); }
 
 aside {

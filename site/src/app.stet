@@ -1,4 +1,5 @@
 // The page's layout, its keys and its dialogs.
+import icons { Icon }
 import site
 import extra/zoomable { Zoomable }
 import widgets/shortcuts { Command }
@@ -15,6 +16,7 @@ import ./panel/stall { Stall }
 import ./panel/tale { Diary, Tale }
 import ./picture/scene { Scene }
 import ./playback
+import ./sound
 import ./words/story
 
 const config = site.Config { base: "./" }
@@ -68,6 +70,13 @@ view Page() {
 view Masthead() {
   <header>
     <h1>"The Coin With the Hole"</h1>
+    <button
+      class="ghost small icon"
+      aria-label={if sound.is_on { "Turn sound off" } else { "Turn sound on" }}
+      on.click={sound.toggle()}
+    >
+      <Icon name={if sound.is_on { icons.volume_2 } else { icons.volume_x }}/>
+    </button>
     <button class="ghost small" on.click={@sheet = :nights}>"Night {game.seed}"</button>
     <button class="ghost small" on.click={@sheet = :diary}>"Diary"</button>
     <button class="small" on.click={@sheet = :help}>"How to play"</button>

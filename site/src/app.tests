@@ -119,3 +119,10 @@ test "on a phone the page fits, and a toss brings the picture back into view" {
   expect not tab.overflows_horizontally(css("html"))
   expect tab.bounding_box(css(".stage")).y >= 0.0
 }
+
+test "the sound stays off once it's turned off" {
+  tab = open_night(1)
+  tab.click("Turn sound off")
+  tab.reload()
+  expect tab.is_visible("Turn sound on")
+}

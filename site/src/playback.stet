@@ -2,6 +2,7 @@
 import ./game
 import ./rules/flight { Flight, flights_of }
 import ./rules/market { Market, Turn }
+import ./sound
 
 // This is long enough for the animations in picture/tosses.css.
 const flight_time = 1s
@@ -19,6 +20,7 @@ pub action show(turn: Turn, before: Market) {
   @earlier = before
   for flight in flights_of(turn, before) {
     @in_the_air = flight
+    sound.play(flight.toss)
     await sleep(if flight.toss.short is none { flight_time } else { flight_time * 2 })
   }
 

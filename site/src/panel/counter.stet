@@ -96,7 +96,7 @@ view Obstacle(holder: Seller) {
       "{holder.title} will give {twos.with_noun("plain 2", "plain 2s")} before Grandmother’s. "
       "Pay with large coins to draw change out."
     } else {
-      "The next 2 that {holder.title} gives in change is Grandmother’s."
+      "Grandmother’s is the only 2 left in {holder.title}’s tin."
     }
   </p>
 }

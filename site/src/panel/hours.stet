@@ -20,22 +20,28 @@ pub view Hours(market: Market) {
   </section>
 }
 
-table nearness(range: Range) -> Str {
-  :easy    => "an easy toss away"
-  :long    => "a long toss away"
-  :too_far => "out of reach"
+table nearness(range: Range?) -> Str {
+  some(:easy)    => " The coin is an easy toss away."
+  some(:long)    => " The coin is a long toss away."
+  some(:too_far) => " The coin is out of reach."
+  none           => ""
+}
+
+// This goes by who has the coin now, so it says nothing about the past.
+fn range_to_coin(market: Market, time: Time) -> Range? {
+  if time < market.time { return none }
+  market.setting.range(:you, :seller(try market.holder()), time)
 }
 
 view Hour(market: Market, time: Time) {
   rain = market.setting.rains[time]
-  range =
-    market.holder().map(holder => market.setting.range(:you, :seller(holder), time)) else :too_far
+  range = range_to_coin(market, time)
   due = errand_at(time).map(errand => " {errand.buyer.title} is due to buy {errand.good.noun}.")
     else ""
-  summary = "{clock(time)}. {rain.title}. The coin is {nearness(range)}.{due}"
+  summary = "{clock(time)}. {rain.title}.{nearness(range)}{due}"
 
   <li
-    class="range-{range.name}"
+    class="range-{(range else :too_far).name}"
     class.past={time < market.time}
     class.current={time == market.time}
     aria-label={summary}
@@ -43,7 +49,7 @@ view Hour(market: Market, time: Time) {
   >
     <Weather rain={rain}/>
     <span class="marks">
-      if range != :too_far { <span class="ring"></span> }
+      if range is some(:easy | :long) { <span class="ring"></span> }
       if errand_at(time) is some(errand) { <span class="errand of-{errand.buyer.name}"></span> }
     </span>
   </li>

@@ -13,6 +13,8 @@ test "the strip tells the time, and what's coming" {
   ]
   toss(tab, "Wait")
   expect tab.texts(css(".now > *")) == ["9:30 pm", "Downpour, 17 turns left"]
+  expect tab.attribute(css(".hours .past"), "data-tip")
+    == "9:00 pm. Steady rain. Somchai is due to buy a candle."
 }
 
 // This goes by where the browser has laid things out, and uses none of the game's own numbers.

@@ -2,7 +2,7 @@
 
 pub table Seller | title: Str    | trade: Str {
   noi            | "Auntie Noi"  | "the lime seller"
-  daeng          | "Madam Daeng" | "her rival"
+  daeng          | "Madam Daeng" | "Noi’s rival"
   heng           | "Old Heng"    | "the noodle cook"
   somchai        | "Somchai"     | "the pomelo man"
   mali           | "Mali"        | "the lantern woman"

@@ -85,7 +85,7 @@ pub table on_breaking(seller: Seller) -> Str {
 
 pub table answer(seller: Seller, topic: Topic) -> Str {
   :noi     | :the_coin    => "“Your grandmother’s? Then you know it can’t be sold or given, or the luck runs out through the hole. It goes as correct change, or it stays.”"
-  :daeng   | :the_coin    => "“I pay Noi with my largest coin. If it’s too large, she sends me off. Break it for me, darling, and I’ll empty her tin for you.”"
+  :daeng   | :the_coin    => "“I pay Noi with my largest coin. If it’s too large, she waves me off. Break it for me, darling, and I’ll empty her tin for you.”"
   :heng    | :the_coin    => "“Plain 2s go first, so drain those. Or drain the 1s. With a 1, six is 5 and 1. Without, it’s three 2s. That’s cookery.”"
   :somchai | :the_coin    => "“Your grandmother once looked at me through that hole and said, ‘Get on with it.’ I’ve often wondered what she meant.”"
   :mali    | :the_coin    => "“Don’t take it in a long toss with two bigger coins. The smallest falls short, and this canal has never given anything back.”"

@@ -25,6 +25,8 @@ pub fn latest_passage(turns: [Turn]) -> Passage {
   turn = turns.last() else return opening
   text: Text = match turn.move {
     :buy(good, _) => lives.confidences(good.seller)[purchases_from(good.seller, turns) - 1]
+    :sell(_) if turns.count(other => other.move == turn.move) > 1 =>
+      "“More? Well, the last did me no harm.”"
     :sell(good) => lives.on_buying(good)
     :break_coin(seller, _, _) => lives.on_breaking(seller)
     :ask(seller, topic) => lives.answer(seller, topic)
