@@ -1,3 +1,5 @@
+import random { Rng }
+import ./night { Night, Seed }
 import ./samples { sample_market, wait_until }
 
 const five = Coins { fives: 1 }
@@ -64,4 +66,35 @@ test "dawn comes after eighteen turns" {
   var market = sample_market(five, [(:noi, Coins { holed: 1 })])
   wait_until(edit market, 18)
   expect market.outcome() == :dawn
+}
+
+// Most of these are refused, as a careless player's would be.
+fn careless_move(edit rng: Rng, purse: Coins) -> Move {
+  good = Good.all[rng.below(Good.all.size)]
+  hand = Coins.from_list(rng.sample(purse.list(), rng.between(1, 4)))
+  match rng.below(60) {
+    0 => :wait
+    1..=10 => :sell(good)
+    11..=30 => :break_coin(good.seller, Coin.all[rng.below(Coin.all.size)], hand)
+    else => :buy(good, hand)
+  }
+}
+
+fn gain(boat: Boat, turn: Turn) -> Int {
+  exchanges = [turn.exchange, turn.aside?.exchange].filter_map(exchange => exchange)
+  tosses = exchanges.flat_map(exchange => [exchange.paid, exchange.back])
+  caught = tosses.filter(toss => toss.to == boat).sum(toss => toss.caught().value())
+  caught - tosses.filter(toss => toss.from == boat).sum(toss => toss.coins.value())
+}
+
+test "in any night, tins change only by the tosses that a turn reports" (seed: Seed, whim: u32) {
+  var market = Night.from_seed(seed).dusk, rng = random.new(whim)
+  boats = Seller.all.map(seller => Boat.seller(seller)) + [Boat.you]
+  while market.outcome() is none {
+    before = copy market.money
+    turn = market.play(careless_move(edit rng, market.purse())) catch _ { continue }
+    for boat in boats {
+      expect market.money.tin(boat).value() == before.tin(boat).value() + gain(boat, turn)
+    }
+  }
 }
