@@ -1,5 +1,5 @@
 // These play night 1, and their answers are worked out by hand from the tins in the first test.
-import test_tabs { css, wait }
+import test_tabs { css, open_tab, wait }
 import ./playing { buy, coins_in, hail, open_night, pick, tin, toss }
 
 with test_tabs
@@ -120,8 +120,11 @@ test "on a phone the page fits, and a toss brings the picture back into view" {
   expect tab.bounding_box(css(".stage")).y >= 0.0
 }
 
-test "the sound stays off once it's turned off" {
-  tab = open_night(1)
+test "a turn plays out with sound, which stays off once it's turned off" {
+  set_time_limit(2m)
+  tab = open_tab("/")
+  buy(tab, "Daeng", "rambutans for 2", [1])
+  expect tin(tab, "you") == "5 2 2 1 1"
   tab.click("Turn sound off")
   tab.reload()
   expect tab.is_visible("Turn sound on")

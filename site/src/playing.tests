@@ -1,7 +1,12 @@
 // Steps and readings that the page tests share.
 import test_tabs { BrowserTab, css, open_tab, role, wait }
 
-pub fn open_night(seed: Int) -> BrowserTab { open_tab("/?night={seed}") }
+// The sound is turned off, since it would move every test into a real browser.
+pub fn open_night(seed: Int) -> BrowserTab {
+  tab = open_tab("/?night={seed}")
+  tab.click("Turn sound off")
+  tab
+}
 
 pub fn hail(tab: BrowserTab, name: Str) { tab.click(role(:tab, name)) }
 
