@@ -1,6 +1,6 @@
 // These play night 1, and their answers are worked out by hand from the tins in the first test.
 import test_tabs { css, open_tab, wait }
-import ./playing { buy, coins_in, hail, open_night, pick, tin, toss }
+import ./playing { buy, coins_in, hail, open_night, pick, tin, toss, wait_turns }
 
 with test_tabs
 
@@ -26,6 +26,21 @@ test "a purchase does what its forecast said" {
   expect coins_in(tab, ".stall > .handful") == "10 10 5 2 1 1"
   expect tab.is_visible("Your purse: 11") and tab.is_visible("2 left")
   expect tab.is_visible("In your basket: coffee ×1 (for Auntie Noi)")
+}
+
+test "a stall lists its prices and stock, and what you have to sell there" {
+  tab = open_night(1)
+  buy(tab, "Lek", "a coffee for 3", [1])
+  hail(tab, "Noi")
+  expect tab.texts(css(".ware > span")) == ["Limes 3", "Mango 6", "Pineapple 10", "Coffee 5"]
+  expect tab.texts(css(".ware > small")) == ["3 left", "3 left", "you have 0", "you have 1"]
+}
+
+test "left alone, the coin reaches Heng as change, and the strip follows it there" {
+  tab = open_night(1)
+  wait_turns(tab, 14)
+  expect tin(tab, "heng") == "10 5 O 2"
+  expect tab.count(css(".hours .ring")) == 3
 }
 
 test "a payment that's short, or has a coin to spare, is explained and can't be tossed" {

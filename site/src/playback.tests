@@ -24,6 +24,13 @@ test "the payment flies, and then the change, and what falls short stays on the 
   expect coins_in(tab, ".bed").starts_with("1")
 }
 
+test "Somchai's coin flies from his tin to Mali's" {
+  tab = open_night(1)
+  tab.click("Wait")
+  expect tab.attribute(css(".in-the-air > g"), "transform") == "translate(985 331)"
+  expect (tab.attribute(css(".glide"), "style") else "").contains("translate: -35px -204px")
+}
+
 test "the picture has all 43 coins at every moment" {
   tab = open_night(1)
   always(

@@ -1,5 +1,5 @@
 import test_tabs { BrowserTab, css }
-import ../playing { buy, deal, hail, open_night, tin, toss, wait_turns }
+import ../playing { buy, deal, hail, open_night, pick, tin, toss, wait_turns }
 
 with test_tabs
 
@@ -12,7 +12,12 @@ test "the coin comes home as change, and the courtship goes on as it was" {
   buy(tab, "Noi", "limes for 3", [1])
   deal(tab, "Noi", "Sell a coffee for 5", "Sell")
   deal(tab, "Heng", "Break a 5", "Toss")
-  buy(tab, "Noi", "limes for 3", [1])
+  expect tab.has_text(css(".forecast"), "Auntie Noi can’t make 7 in change.")
+  hail(tab, "Noi")
+  tab.click("Buy limes for 3")
+  pick(tab, [1])
+  expect tab.is_visible("That’s Grandmother’s coin!")
+  toss(tab, "Toss")
   expect endings_shown(tab) == ["Correct Change", "Still Owing"] and tin(tab, "you").has('O')
 
   tab.click("Look around")
