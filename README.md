@@ -27,7 +27,7 @@ Any turn can be taken back, and Grandmother will suggest a move if you ask. Her 
 
 **Tosses are possible exactly within reach.** It's proved that every deal is between boats within reach, that your move is refused for distance exactly when the seller is beyond it, and that within it the exact price always buys what's in stock. That the ring on the screen is that reach is tested, by measuring the picture in Chromium for two boats through a whole night.
 
-**Every night can be won.** This is checked each time that a night is dealt: a search proposes a plan, and the night is used only if replaying that plan wins. It's proved that no night can skip the check. If 60 deals all failed, a seed would get a spare night, which a test deals. None of the 9,999 seeds needed it when they were all tried once by hand.
+**Every night can be won.** This is checked each time that a night is dealt: a search proposes a plan, and the night is used only if replaying that plan wins. It's proved that no night can skip the check. If 60 deals all failed, a seed would get a spare night, which a test deals. None of the 9,999 seeds needed it in a one-off run of them all, which the tests don't repeat.
 
 The rest is only tested: that the coin starts three boats away, the sellers' habits, the stories and endings, Grandmother's advice, saving, and the controls. No test checks how the animation looks or how the coins sound.
 

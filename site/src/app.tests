@@ -38,7 +38,9 @@ test "a stall lists its prices and stock, and what you have to sell there" {
 
 test "left alone, the coin reaches Heng as change, and the strip follows it there" {
   tab = open_night(1)
-  wait_turns(tab, 14)
+  wait_turns(tab, 13)
+  expect tab.is_visible("The coin is about to pass to Old Heng.")
+  wait_turns(tab, 1)
   expect tin(tab, "heng") == "10 5 O 2"
   expect tab.count(css(".hours .ring")) == 3
 }

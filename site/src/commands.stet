@@ -1,6 +1,6 @@
 // What the page's buttons do, where that touches more than one part of its state.
 import ./advice
-import ./draft
+import ./draft { Offer }
 import ./game
 import ./playback
 import ./rules/market { Move }
@@ -12,6 +12,11 @@ pub fn start(seed: Seed) {
   playback.skip()
   game.start(seed)
   clear_counter()
+}
+
+pub fn choose(offer: Offer) {
+  draft.choose(offer)
+  Window.scroll_into_view("purse")
 }
 
 pub fn play(move: Move) {

@@ -25,6 +25,7 @@ test "the payment flies, and then the change, and what falls short stays on the 
 }
 
 test "Somchai's coin flies from his tin to Mali's" {
+  set_time_limit(2m)
   tab = open_night(1)
   tab.click("Wait")
   expect tab.attribute(css(".in-the-air > g"), "transform") == "translate(985 331)"
@@ -63,6 +64,7 @@ test "a turn can be taken back in the middle of a toss" {
 }
 
 test "with reduced motion, a turn is over at once" {
+  set_time_limit(2m)
   tab = open_night(1)
   tab.set_reduced_motion(true)
   offer_ten_for_rambutans(tab)

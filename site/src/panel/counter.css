@@ -1,6 +1,6 @@
 p { margin: 0; }
 
-.purse { display: grid; gap: 0.45rem; padding: 0.5rem 0.7rem; border: 1px solid var(--border); border-radius: 0.8rem; }
+.purse { display: grid; gap: 0.45rem; padding: 0.5rem 0.7rem; border: 1px solid var(--border); border-radius: 0.8rem; scroll-margin-bottom: 9rem; }
 .purse.paying { border-color: var(--long); background: #ffc8700f; }
 h2 { margin: 0; font-size: 1rem; }
 .coins { display: flex; flex-wrap: wrap; gap: 0.2rem; --token: 2.4rem; }

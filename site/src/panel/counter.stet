@@ -19,7 +19,7 @@ pub view Purse(market: Market) {
   purse = in_tin(:you, market, playback.in_the_air)
   basket = Good.all.filter(good => market.in_basket(good) > 0)
 
-  <section class="purse" class.paying={is_paying}>
+  <section id="purse" class="purse" class.paying={is_paying}>
     <h2>"Your purse: {purse.value()}"</h2>
     <div class="coins">
       for position, coin in purse.list() key position {
@@ -71,6 +71,9 @@ pub view Forecast() {
           }
         </p>
         if after.outcome() == :won { <p class="omen">"That’s Grandmother’s coin!"</p> }
+        if after.holder() is some(holder) and holder != game.market.holder() {
+          <p class="omen">"The coin is about to pass to {holder.title}."</p>
+        }
         if after.is_change_fixed() and not game.market.is_change_fixed() {
           <p class="omen">"This would fix Somchai’s change."</p>
         }

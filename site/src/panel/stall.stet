@@ -87,7 +87,7 @@ view Row(title: Str, children: view()) {
 }
 
 view Choice(offer: Offer, children: view(), ...button) {
-  <button class="choice" aria-pressed={draft.offer == offer} on.click={draft.choose(offer)} ...>
+  <button class="choice" aria-pressed={draft.offer == offer} on.click={commands.choose(offer)} ...>
     children()
   </button>
 }

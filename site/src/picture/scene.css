@@ -19,7 +19,7 @@
 
 .ripple { fill: none; stroke: #bcd4ff; opacity: 0; animation: ripple 2.2s ease-out infinite; }
 
-.daybreak { position: absolute; inset: 0; background: linear-gradient(#ffb48a70, #9fb6ff24 45%, #9fb6ff10); pointer-events: none; transition: opacity 1.1s; }
+.daybreak { transition: opacity 1.1s; }
 
 .rainfall {
   position: absolute;

@@ -12,6 +12,15 @@ pub view Scene(market: Market, flight: Flight?, hailed: Seller, on.hail: Seller)
   <div class="scene">
     <svg class="canal" viewBox="0 -40 1200 800" role="group" aria-label="The floating market">
       <Scenery/>
+      <rect
+        class="daybreak"
+        x="-400"
+        y="-400"
+        width="2000"
+        height="1200"
+        fill="url(#daybreak)"
+        style.opacity={daylight(market.time)}
+      />
       <Ripples/>
       <Reach rain={market.rain()}/>
       <tosses.Bed bed={flight?.before.bed else market.money.bed}/>
@@ -49,7 +58,6 @@ pub view Scene(market: Market, flight: Flight?, hailed: Seller, on.hail: Seller)
         <tosses.InTheAir key={flying.number} flight={flying} market={market}/>
       }
     </svg>
-    <div class="daybreak" style.opacity={daylight(market.time)}></div>
     <Rainfall rain={market.rain()}/>
   </div>
 }

@@ -36,6 +36,11 @@ view Gradients() {
       <stop offset="0.3" stop-color="#131f48"/>
       <stop offset="0.8" stop-color="#08293b"/>
     </linearGradient>
+    <linearGradient id="daybreak" x2="0" y2="1">
+      <stop offset="0.35" stop-color="#ffa070" stop-opacity="0.5"/>
+      <stop offset="0.65" stop-color="#9fb6ff" stop-opacity="0.12"/>
+      <stop offset="1" stop-color="#9fb6ff" stop-opacity="0"/>
+    </linearGradient>
     <radialGradient id="lamplight">
       <stop stop-color="#ffcf80" stop-opacity="0.5"/>
       <stop offset="1" stop-color="#ffcf80" stop-opacity="0"/>
