@@ -40,6 +40,7 @@ pub fn distance_squared(a: Point, b: Point) -> Int {
 
 pub fn range_between(a: Point, b: Point, rain: Rain) -> Range {
   claim (result != :too_far) == (distance_squared(a, b) <= rain.reach * rain.reach)
+  claim (result == :easy) == (distance_squared(a, b) <= rain.easy_reach * rain.easy_reach)
 
   distance = distance_squared(a, b)
   if distance > rain.reach * rain.reach { return :too_far }

@@ -60,6 +60,12 @@ pub fn Coins.value(self) -> Int {
   @ones + 2 * (@twos + @holed) + 5 * @fives + 10 * @tens + 20 * @twenties
 }
 
+// The claims on change go by `size` and `value`, so this ties those to the table of coins.
+pub proof fn adds_up(coins: Coins) {
+  claim coins.size() == Coin.all.sum(coin => coins.count(coin))
+  claim coins.value() == Coin.all.sum(coin => coin.value * coins.count(coin))
+}
+
 pub fn Coins.has(self, coin: Coin) -> Bool { @count(coin) > 0 }
 
 pub fn Coins.includes(self, part: Coins) -> Bool {
@@ -74,6 +80,8 @@ pub fn Coins.includes(self, part: Coins) -> Bool {
 }
 
 pub fn Coins.plus(self, more: Coins) -> Coins {
+  claim every coin: Coin { result.count(coin) == @count(coin) + more.count(coin) }
+
   Coins {
     ones: @ones + more.ones,
     twos: @twos + more.twos,
@@ -86,6 +94,7 @@ pub fn Coins.plus(self, more: Coins) -> Coins {
 
 pub fn Coins.without(self, part: Coins) -> Coins {
   require @includes(part)
+  claim every coin: Coin { result.count(coin) == @count(coin) - part.count(coin) }
 
   Coins {
     ones: @ones - part.ones,
@@ -100,9 +109,28 @@ pub fn Coins.without(self, part: Coins) -> Coins {
 // The coins that a seller is willing to spend, which are all but the one with the hole.
 pub fn Coins.plain(self) -> Coins { Coins { ..self, holed: 0 } }
 
-pub fn Coins.smallest(self) -> Coin? { Coin.all.first_where(coin => @has(coin)) }
+// Whether `coin` is here and nothing is worth less. A plain 2 goes before the coin with the hole.
+pub spec fn Coins.has_as_smallest(self, coin: Coin) -> Bool {
+  @has(coin)
+    and (coin != :holed or @twos == 0)
+    and every other: Coin { not @has(other) or coin.value <= other.value }
+}
 
-pub fn Coins.largest(self) -> Coin? { Coin.all.last_where(coin => @has(coin)) }
+pub fn Coins.smallest(self) -> Coin? {
+  claim if result is some(coin) { @has_as_smallest(coin) } else { self == Coins {} }
+
+  Coin.all.first_where(coin => @has(coin))
+}
+
+pub fn Coins.largest(self) -> Coin? {
+  claim if result is some(coin) {
+    @has(coin) and every other: Coin { not @has(other) or other.value <= coin.value }
+  } else {
+    self == Coins {}
+  }
+
+  Coin.all.last_where(coin => @has(coin))
+}
 
 // Each coin by itself, from the largest to the smallest.
 pub fn Coins.list(self) -> List<Coin> {

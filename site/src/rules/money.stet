@@ -50,6 +50,7 @@ pub fn Money.toss(
   require from != to and @tin(from).includes(coins)
   claim result.from == from and result.to == to and result.coins == coins
   claim (result.short is not none) == (is_long and coins.size() >= scattering_size)
+  claim if result.short is some(coin) { coins.has_as_smallest(coin) }
   claim @at_dusk == old @at_dusk
   claim if result.short is some(coin) {
     @bed == old @bed + [Sunk { coin, x: midway }]
@@ -70,5 +71,9 @@ pub fn Money.toss(
 }
 
 pub fn Toss.caught(self) -> Coins {
+  claim every coin: Coin {
+    result.count(coin) == @coins.count(coin) - if @short == coin { 1 } else { 0 }
+  }
+
   if @short is some(coin) { @coins.without(Coins.just(coin)) } else { @coins }
 }
