@@ -7,6 +7,11 @@ pub spec fn pays(handful: Coins, tin: Coins, amount: Int) -> Bool {
   tin.includes(handful) and handful.value() == amount
 }
 
+// Whether any handful at all from `tin` comes to exactly `amount`.
+pub spec fn can_make(tin: Coins, amount: Int) -> Bool {
+  any handful: Coins { pays(handful, tin, amount) }
+}
+
 // Whether `handful` pays `amount` in the fewest coins, and has the coin with the hole only if no
 // other way is as short.
 pub spec fn is_fewest(handful: Coins, tin: Coins, amount: Int) -> Bool {
@@ -21,9 +26,7 @@ pub spec fn is_fewest(handful: Coins, tin: Coins, amount: Int) -> Bool {
 // Returns none if the tin can't make the amount exactly.
 pub fn fewest(tin: Coins, amount: Count) -> Coins? {
   claim if result is some(handful) { is_fewest(handful, tin, amount) }
-  claim if result is none {
-    every other: Coins { not pays(other, tin, amount) }
-  }
+  claim (result is none) == not can_make(tin, amount)
 
   var best: Coins? = none
 
