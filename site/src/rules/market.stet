@@ -1,8 +1,9 @@
 // One night's market, and the moves that you can make in it.
-import ./canal { Rain, Range, distance_squared }
+import ./canal { Rain, Range }
 import ./cast { Boat, Good, Seller }
 import ./change { fewest, is_fewest }
 import ./coins { Coin, Coins, Count }
+import ./customs { is_between, is_deal_for, is_fair, is_in_reach, is_open, is_too_far, is_true }
 import ./errands { Errand, errand_at }
 import ./money { Money, Toss }
 import ./setting { Setting, Time, turns_in_night }
@@ -79,21 +80,35 @@ pub fn Market.holder(self) -> Seller? { Seller.all.first_where(seller => @tin(se
 // This is none while the night goes on.
 pub fn Market.outcome(self) -> Outcome? {
   claim (result == some(:won)) == (@purse().holed > 0)
+  claim (result is none) == is_open(self)
 
   if @purse().has(:holed) { return :won }
   if @money.bed.any(sunk => sunk.coin == :holed) { return :sunk }
   if @time == turns_in_night { :dawn } else { none }
 }
 
-spec fn Market.is_in_reach(self, a: Boat, b: Boat) -> Bool {
-  reach = @rain().reach
-  distance_squared(@setting.position(a, @time), @setting.position(b, @time)) <= reach * reach
-}
-
 // Makes your move, runs the errand that's due, and lets the boats drift on.
 pub fn Market.play(edit self, move: Move) -> Turn {
   claim if fails { identical(self, old self) } else { @time == old @time + 1 }
   claim @money.at_dusk == old @money.at_dusk
+
+  // Every fair move within reach is allowed, and any other is refused for a true reason.
+  claim succeeds
+    == (is_open(old self) and not is_too_far(old self, move) and is_fair(old self, move))
+  claim (fails Refusal.out_of_reach) == (is_open(old self) and is_too_far(old self, move))
+  claim if fails refusal { is_true(refusal, old self, move) }
+
+  // Within reach, the exact price always buys what's in stock.
+  claim if is_open(old self) and move is :buy(good, paid) and paid.value() == @setting.price(good) {
+    succeeds
+      == (is_in_reach(old self, :you, :seller(good.seller))
+        and old @stock(good) > 0
+        and (old @purse()).includes(paid))
+  }
+
+  // You get the deal that you asked for, with correct change in the fewest coins.
+  claim if succeeds { result.time == old @time and result.move == move }
+  claim if succeeds { is_deal_for(move, old self, result.exchange) }
 
   // Whatever has sunk stays where it fell.
   claim @money.bed.starts_with(old @money.bed)
@@ -112,29 +127,6 @@ pub fn Market.play(edit self, move: Move) -> Turn {
 }
 
 fn Market.make_move(edit self, move: Move) -> Exchange? {
-  // Distance refuses a move exactly when the seller is out of reach.
-  claim (fails Refusal.out_of_reach)
-    == (move.hailed() is some(seller) and not old @is_in_reach(:you, :seller(seller)))
-  claim if succeeds and result is some(exchange) {
-    @is_in_reach(exchange.paid.from, exchange.paid.to)
-      and @is_in_reach(exchange.back.from, exchange.back.to)
-  }
-
-  // Within reach, the exact price always buys what's in stock.
-  claim if move is :buy(good, paid) and paid.value() == @setting.price(good) {
-    succeeds
-      == (old @is_in_reach(:you, :seller(good.seller))
-        and old @stock(good) > 0
-        and (old @purse()).includes(paid))
-  }
-
-  // A purchase gets correct change in the fewest coins.
-  claim if succeeds and move is :buy(good, paid) {
-    result is some(exchange)
-      and exchange.paid.coins == paid
-      and is_fewest(exchange.back.coins, old @tin(good.seller), paid.value() - @setting.price(good))
-  }
-
   // The coin with the hole leaves a seller's tin in no other way.
   claim every seller: Seller {
     if @tin(seller).holed < old @tin(seller).holed {
@@ -226,7 +218,9 @@ pub fn Market.is_change_fixed(self) -> Bool {
 
 // Every toss in the game is made here.
 fn Market.settle(edit self, deal: Deal) -> Exchange {
-  proved require @is_in_reach(deal.payer, deal.payee)
+  proved require is_in_reach(self, deal.payer, deal.payee)
+  claim is_between(result, old self, deal.payer, deal.payee)
+  claim result.paid.coins == deal.paid and result.back.coins == deal.back
 
   (payer, payee) = (deal.payer, deal.payee)
   is_long = @setting.range(payer, payee, @time) == :long

@@ -1,0 +1,110 @@
+// The market's customs, in the terms that `Market.play` is proved to keep. None of this runs. It's
+// written apart from the code that it judges, so that one slip can't change both.
+import ./canal { distance_squared }
+import ./cast { Boat }
+import ./change { can_make, is_fewest }
+import ./coins { Coins }
+import ./market { Exchange, Market, Move }
+import ./money { Toss }
+import ./terms { Refusal, has_spare_coin, is_fair_payment, is_fair_swap }
+
+// The night lasts 18 turns, unless the coin with the hole comes home or sinks first.
+pub spec fn is_open(market: Market) -> Bool {
+  market.time < 18
+    and market.purse().holed == 0
+    and every sunk in market.money.bed { sunk.coin != :holed }
+}
+
+spec fn is_within(distance: Int, market: Market, a: Boat, b: Boat) -> Bool {
+  (setting, time) = (market.setting, market.time)
+  distance_squared(setting.position(a, time), setting.position(b, time)) <= distance * distance
+}
+
+pub spec fn is_in_reach(market: Market, a: Boat, b: Boat) -> Bool {
+  is_within(market.rain().reach, market, a, b)
+}
+
+pub spec fn is_too_far(market: Market, move: Move) -> Bool {
+  match move {
+    :buy(good, _) => not is_in_reach(market, :you, :seller(good.seller))
+    :sell(good) => not is_in_reach(market, :you, :seller(good.buyer))
+    :break_coin(seller, _, _) | :ask(seller, _) => not is_in_reach(market, :you, :seller(seller))
+    :wait => false
+  }
+}
+
+// Whether the goods and the coins allow a move, wherever the boats are.
+pub spec fn is_fair(market: Market, move: Move) -> Bool {
+  match move {
+    :buy(good, paid) => market.stock(good) > 0
+      and market.purse().includes(paid)
+      and is_fair_payment(paid, market.setting.price(good), market.tin(good.seller))
+    :sell(good) =>
+      market.in_basket(good) > 0 and can_make(market.tin(good.buyer).plain(), good.offer)
+    :break_coin(seller, large, small) =>
+      market.purse().includes(small) and is_fair_swap(large, small, market.tin(seller))
+    :ask(_, _) | :wait => true
+  }
+}
+
+// Whether a refusal tells you the truth.
+pub spec fn is_true(refusal: Refusal, market: Market, move: Move) -> Bool {
+  match (refusal, move) {
+    (:night_is_over, _) => not is_open(market)
+    (:out_of_reach, _) => is_too_far(market, move)
+    (:sold_out, :buy(good, _)) => market.stock(good) <= 0
+    (:not_yours, :buy(_, coins) | :break_coin(_, _, coins)) => not market.purse().includes(coins)
+    (:not_yours, :sell(good)) => market.in_basket(good) <= 0
+    (:too_little(missing), :buy(good, paid)) =>
+      missing > 0 and paid.value() + missing == market.setting.price(good)
+    (:too_little(missing), :break_coin(_, large, small)) =>
+      missing > 0 and small.value() + missing == large.value
+    (:spare_coin, :buy(good, paid)) => has_spare_coin(paid, market.setting.price(good))
+    (:cannot_make(amount), :buy(good, paid)) => amount == paid.value() - market.setting.price(good)
+      and not can_make(market.tin(good.seller), amount)
+    (:cannot_make(amount), :sell(good)) =>
+      amount == good.offer and not can_make(market.tin(good.buyer).plain(), amount)
+    (:nothing_to_break, :break_coin(seller, large, _)) =>
+      large.value < 5 or not market.tin(seller).has(large)
+    (:uneven, :break_coin(_, large, small)) => small.value() > large.value or small.has(large)
+    else => false
+  }
+}
+
+// A toss is within reach. It loses its smallest coin if it's long and has three or more.
+spec fn is_toss(toss: Toss, market: Market, from: Boat, to: Boat) -> Bool {
+  scatters = not is_within(market.rain().easy_reach, market, from, to) and toss.coins.size() >= 3
+  toss.from == from
+    and toss.to == to
+    and is_in_reach(market, from, to)
+    and if toss.short is some(coin) {
+      scatters and toss.coins.has_as_smallest(coin)
+    } else {
+      not scatters
+    }
+}
+
+pub spec fn is_between(exchange: Exchange, market: Market, payer: Boat, payee: Boat) -> Bool {
+  is_toss(exchange.paid, market, payer, payee) and is_toss(exchange.back, market, payee, payer)
+}
+
+// Whether `exchange` is just the deal that the move asked for.
+pub spec fn is_deal_for(move: Move, market: Market, exchange: Exchange?) -> Bool {
+  done = exchange else return move is :ask(_, _) | :wait
+  match move {
+    :buy(good, paid) => is_between(done, market, :you, :seller(good.seller))
+      and done.paid.coins == paid
+      and is_fewest(
+        done.back.coins,
+        market.tin(good.seller),
+        paid.value() - market.setting.price(good),
+      )
+    :sell(good) => is_between(done, market, :seller(good.buyer), :you)
+      and is_fewest(done.paid.coins, market.tin(good.buyer).plain(), good.offer)
+      and done.back.coins == Coins {}
+    :break_coin(seller, large, small) => is_between(done, market, :you, :seller(seller))
+      and done.paid.coins == small
+      and done.back.coins == Coins.just(large)
+    :ask(_, _) | :wait => false
+  }
+}
