@@ -1,11 +1,11 @@
 // The market's customs, in the terms that `Market.play` is proved to keep. None of this runs. It's
 // written apart from the code that it judges, so that one slip can't change both.
 import ./canal { distance_squared }
-import ./cast { Boat }
+import ./cast { Boat, Good }
 import ./change { can_make, is_fewest }
-import ./coins { Coins }
+import ./coins { Coin, Coins }
 import ./market { Exchange, Market, Move }
-import ./money { Toss }
+import ./money { Sunk, Toss }
 import ./terms { Refusal, has_spare_coin, is_fair_payment, is_fair_swap }
 
 // The night lasts 18 turns, unless the coin with the hole comes home or sinks first.
@@ -106,5 +106,38 @@ pub spec fn is_deal_for(move: Move, market: Market, exchange: Exchange?) -> Bool
       and done.paid.coins == small
       and done.back.coins == Coins.just(large)
     :ask(_, _) | :wait => false
+  }
+}
+
+// How many of `coin` a toss adds to a boat's tin. It's negative for the boat that throws.
+spec fn gain_by_toss(toss: Toss, boat: Boat, coin: Coin) -> Int {
+  thrown = toss.coins.count(coin)
+  caught = if toss.short == coin { thrown - 1 } else { thrown }
+  (if boat == toss.to { caught } else { 0 }) - (if boat == toss.from { thrown } else { 0 })
+}
+
+pub spec fn gain(exchange: Exchange?, boat: Boat, coin: Coin) -> Int {
+  done = exchange else return 0
+  gain_by_toss(done.paid, boat, coin) + gain_by_toss(done.back, boat, coin)
+}
+
+spec fn lost_by_toss(toss: Toss, market: Market) -> [Sunk] {
+  coin = toss.short else return []
+  [Sunk { coin, x: market.setting.midway(toss.from, toss.to, market.time) }]
+}
+
+// The coins that an exchange leaves on the canal bed.
+pub spec fn lost(exchange: Exchange?, market: Market) -> [Sunk] {
+  done = exchange else return []
+  lost_by_toss(done.paid, market) + lost_by_toss(done.back, market)
+}
+
+// Whether the stalls and your basket differ by just what the move bought or sold.
+pub spec fn are_goods_moved(move: Move, before: Market, after: Market) -> Bool {
+  every good: Good {
+    bought = if move is :buy(chosen, _) and chosen == good { 1 } else { 0 }
+    sold = if move == :sell(good) { 1 } else { 0 }
+    after.stock(good) == before.stock(good) - bought
+      and after.in_basket(good) == before.in_basket(good) + bought - sold
   }
 }

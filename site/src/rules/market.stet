@@ -3,7 +3,10 @@ import ./canal { Rain, Range }
 import ./cast { Boat, Good, Seller }
 import ./change { fewest, is_fewest }
 import ./coins { Coin, Coins, Count }
-import ./customs { is_between, is_deal_for, is_fair, is_in_reach, is_open, is_too_far, is_true }
+import ./customs {
+  are_goods_moved, gain, lost, is_between, is_deal_for, is_fair, is_in_reach, is_open, is_too_far,
+  is_true,
+}
 import ./errands { Errand, errand_at }
 import ./money { Money, Toss }
 import ./setting { Setting, Time, turns_in_night }
@@ -90,7 +93,7 @@ pub fn Market.outcome(self) -> Outcome? {
 // Makes your move, runs the errand that's due, and lets the boats drift on.
 pub fn Market.play(edit self, move: Move) -> Turn {
   claim if fails { identical(self, old self) } else { @time == old @time + 1 }
-  claim @money.at_dusk == old @money.at_dusk
+  claim @money.at_dusk == old @money.at_dusk and @setting == old @setting
 
   // Every fair move within reach is allowed, and any other is refused for a true reason.
   claim succeeds
@@ -109,6 +112,23 @@ pub fn Market.play(edit self, move: Move) -> Turn {
   // You get the deal that you asked for, with correct change in the fewest coins.
   claim if succeeds { result.time == old @time and result.move == move }
   claim if succeeds { is_deal_for(move, old self, result.exchange) }
+
+  // The tins, the bed and the goods change by just what the turn reports.
+  claim if succeeds {
+    every boat: Boat {
+      every coin: Coin {
+        @money.tin(boat).count(coin) - (old @money).tin(boat).count(coin)
+          == gain(result.exchange, boat, coin) + gain(result.aside?.exchange, boat, coin)
+      }
+    }
+  }
+
+  claim if succeeds {
+    @money.bed
+      == old @money.bed + lost(result.exchange, old self) + lost(result.aside?.exchange, old self)
+  }
+
+  claim if succeeds { are_goods_moved(move, old self, self) }
 
   // Whatever has sunk stays where it fell.
   claim @money.bed.starts_with(old @money.bed)
@@ -219,8 +239,17 @@ pub fn Market.is_change_fixed(self) -> Bool {
 // Every toss in the game is made here.
 fn Market.settle(edit self, deal: Deal) -> Exchange {
   proved require is_in_reach(self, deal.payer, deal.payee)
+  proved require deal.payer != deal.payee
+  proved require @money.tin(deal.payer).includes(deal.paid)
+  proved require @money.tin(deal.payee).includes(deal.back)
   claim is_between(result, old self, deal.payer, deal.payee)
   claim result.paid.coins == deal.paid and result.back.coins == deal.back
+  claim @money.bed == old @money.bed + lost(result, old self)
+  claim every boat: Boat {
+    every coin: Coin {
+      @money.tin(boat).count(coin) - (old @money).tin(boat).count(coin) == gain(result, boat, coin)
+    }
+  }
 
   (payer, payee) = (deal.payer, deal.payee)
   is_long = @setting.range(payer, payee, @time) == :long

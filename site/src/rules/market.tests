@@ -80,11 +80,11 @@ fn careless_move(edit rng: Rng, purse: Coins) -> Move {
   }
 }
 
-fn gain(boat: Boat, turn: Turn) -> Int {
+fn net_catch(boat: Boat, coin: Coin, turn: Turn) -> Int {
   exchanges = [turn.exchange, turn.aside?.exchange].filter_map(exchange => exchange)
   tosses = exchanges.flat_map(exchange => [exchange.paid, exchange.back])
-  caught = tosses.filter(toss => toss.to == boat).sum(toss => toss.caught().value())
-  caught - tosses.filter(toss => toss.from == boat).sum(toss => toss.coins.value())
+  caught = tosses.filter(toss => toss.to == boat).sum(toss => toss.caught().count(coin))
+  caught - tosses.filter(toss => toss.from == boat).sum(toss => toss.coins.count(coin))
 }
 
 test "in any night, tins change only by the tosses that a turn reports" (seed: Seed, whim: u32) {
@@ -94,7 +94,10 @@ test "in any night, tins change only by the tosses that a turn reports" (seed: S
     before = copy market.money
     turn = market.play(careless_move(edit rng, market.purse())) catch _ { continue }
     for boat in boats {
-      expect market.money.tin(boat).value() == before.tin(boat).value() + gain(boat, turn)
+      (was, now) = (before.tin(boat), market.money.tin(boat))
+      for coin in Coin.all {
+        expect now.count(coin) == was.count(coin) + net_catch(boat, coin, turn)
+      }
     }
   }
 }
