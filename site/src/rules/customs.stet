@@ -4,7 +4,8 @@ import ./canal { distance_squared }
 import ./cast { Boat, Good }
 import ./change { can_make, is_fewest }
 import ./coins { Coin, Coins }
-import ./market { Exchange, Market, Move }
+import ./errands { Errand, errand_at }
+import ./market { Aside, Exchange, Market, Move, Turn }
 import ./money { Sunk, Toss }
 import ./terms { Refusal, has_spare_coin, is_fair_payment, is_fair_swap }
 
@@ -140,4 +141,65 @@ pub spec fn are_goods_moved(move: Move, before: Market, after: Market) -> Bool {
     after.stock(good) == before.stock(good) - bought
       and after.in_basket(good) == before.in_basket(good) + bought - sold
   }
+}
+
+// Whether `after` has the money that `exchange` leaves, if it's made in `before`.
+pub spec fn are_coins_moved(exchange: Exchange?, before: Market, after: Market) -> Bool {
+  after.money.bed == before.money.bed + lost(exchange, before) and every boat: Boat {
+    every coin: Coin {
+      after.money.tin(boat).count(coin) - before.money.tin(boat).count(coin)
+        == gain(exchange, boat, coin)
+    }
+  }
+}
+
+// A buyer comes if he's in reach and has the money. Somchai also needs his excuse.
+spec fn is_coming(errand: Errand, market: Market) -> Bool {
+  is_in_reach(market, :seller(errand.buyer), :seller(errand.good.seller))
+    and market.tin(errand.buyer).plain().value() >= market.setting.price(errand.good)
+    and not (errand.buyer == :somchai and market.are_candles_settled)
+}
+
+// Whether the buyer holds out `paid`, which is `due` more than the price.
+spec fn is_held_out(paid: Coins, due: Int, errand: Errand, market: Market) -> Bool {
+  price = market.setting.price(errand.good)
+  due >= 0
+    and paid.value() == price + due
+    and errand.is_habit(paid, market.tin(errand.buyer), price)
+}
+
+// A buyer who comes gets the fewest coins in change. Only if no handful makes it does Somchai let
+// Mali keep the difference, or anyone else go without.
+pub spec fn is_run_fairly(aside: Aside, market: Market) -> Bool {
+  errand = aside.errand
+  (buyer, seller) = (errand.buyer, errand.good.seller)
+  if not is_coming(errand, market) {
+    return aside.result == :stayed_away and aside.exchange is none
+  }
+
+  match (aside.result, aside.exchange) {
+    (:settled, some(done)) => is_between(done, market, :seller(buyer), :seller(seller))
+      and is_held_out(done.paid.coins, done.back.coins.value(), errand, market)
+      and is_fewest(done.back.coins, market.tin(seller), done.back.coins.value())
+    (:overpaid(due), some(done)) => buyer == :somchai
+      and is_between(done, market, :seller(:somchai), :seller(:mali))
+      and is_held_out(done.paid.coins, due, errand, market)
+      and not can_make(market.tin(:mali), due)
+      and done.back.coins == Coins {}
+    (:no_change(due), none) => buyer != :somchai
+      and not can_make(market.tin(seller), due)
+      and any paid: Coins { is_held_out(paid, due, errand, market) }
+    else => false
+  }
+}
+
+// Whether the errand that's due was run, and no other, with the coins as your move left them.
+// Those are in `halfway`. If your move ended the night, there's no errand.
+pub spec fn is_followed_by_errand(turn: Turn, before: Market, halfway: Market) -> Bool {
+  are_coins_moved(turn.exchange, before, halfway)
+    and halfway.setting == before.setting
+    and halfway.time == before.time
+    and halfway.are_candles_settled == before.are_candles_settled
+    and turn.aside?.errand == (if is_open(halfway) { errand_at(before.time) } else { none })
+    and if turn.aside is some(aside) { is_run_fairly(aside, halfway) } else { true }
 }

@@ -1,12 +1,9 @@
 // One night's market, and the moves that you can make in it.
 import ./canal { Rain, Range }
 import ./cast { Boat, Good, Seller }
-import ./change { fewest, is_fewest }
+import ./change { fewest }
 import ./coins { Coin, Coins, Count }
-import ./customs {
-  are_goods_moved, gain, lost, is_between, is_deal_for, is_fair, is_in_reach, is_open, is_too_far,
-  is_true,
-}
+import ./customs { gain, is_fair, is_in_reach, is_open, is_too_far, lost }
 import ./errands { Errand, errand_at }
 import ./money { Money, Toss }
 import ./setting { Setting, Time, turns_in_night }
@@ -54,7 +51,7 @@ pub type Market {
   bought: [Count; 10] = [0; 10],
   sold: [Count; 10] = [0; 10],
   // Once Somchai has paid just what a candle costs, he has no excuse to come back.
-  are_candles_settled: Bool = false,
+  pub readonly are_candles_settled: Bool = false,
 }
 
 pub fn Market.new(take setting: Setting, take money: Money) -> Market {
@@ -99,7 +96,7 @@ pub fn Market.play(edit self, move: Move) -> Turn {
   claim succeeds
     == (is_open(old self) and not is_too_far(old self, move) and is_fair(old self, move))
   claim (fails Refusal.out_of_reach) == (is_open(old self) and is_too_far(old self, move))
-  claim if fails refusal { is_true(refusal, old self, move) }
+  claim if fails refusal { customs.is_true(refusal, old self, move) }
 
   // Within reach, the exact price always buys what's in stock.
   claim if is_open(old self) and move is :buy(good, paid) and paid.value() == @setting.price(good) {
@@ -111,7 +108,18 @@ pub fn Market.play(edit self, move: Move) -> Turn {
 
   // You get the deal that you asked for, with correct change in the fewest coins.
   claim if succeeds { result.time == old @time and result.move == move }
-  claim if succeeds { is_deal_for(move, old self, result.exchange) }
+  claim if succeeds { customs.is_deal_for(move, old self, result.exchange) }
+
+  // Then the errand that's due is run. Somchai loses his excuse only by paying just the price.
+  claim if succeeds {
+    any halfway: Market { customs.is_followed_by_errand(result, old self, halfway) }
+  }
+
+  claim if succeeds {
+    @are_candles_settled
+      == (old @are_candles_settled
+        or result.aside is some(Aside { errand: :courtship, result: :settled, .. }))
+  }
 
   // The tins, the bed and the goods change by just what the turn reports.
   claim if succeeds {
@@ -128,7 +136,7 @@ pub fn Market.play(edit self, move: Move) -> Turn {
       == old @money.bed + lost(result.exchange, old self) + lost(result.aside?.exchange, old self)
   }
 
-  claim if succeeds { are_goods_moved(move, old self, self) }
+  claim if succeeds { customs.are_goods_moved(move, old self, self) }
 
   // Whatever has sunk stays where it fell.
   claim @money.bed.starts_with(old @money.bed)
@@ -136,6 +144,7 @@ pub fn Market.play(edit self, move: Move) -> Turn {
   if @outcome() is not none { fail Refusal.night_is_over }
   time = @time
   exchange = @make_move(move)
+  spec halfway = self
   aside = if @outcome() is none and errand_at(time) is some(errand) {
     some(@run_errand(errand))
   } else {
@@ -143,7 +152,9 @@ pub fn Market.play(edit self, move: Move) -> Turn {
   }
 
   @time += 1
-  Turn { time, move, exchange, aside }
+  turn = Turn { time, move, exchange, aside }
+  prove customs.is_followed_by_errand(turn, old self, halfway)
+  turn
 }
 
 fn Market.make_move(edit self, move: Move) -> Exchange? {
@@ -195,12 +206,7 @@ fn Market.agree(self, move: Move) -> Deal? {
 
 fn Market.run_errand(edit self, errand: Errand) -> Aside {
   spec seller = errand.good.seller
-  spec price = (old @setting).price(errand.good)
-
-  // Any change that's given is correct, and in the fewest coins.
-  claim if result.exchange is some(exchange) and exchange.back.coins != Coins {} {
-    is_fewest(exchange.back.coins, old @tin(seller), exchange.paid.coins.value() - price)
-  }
+  claim result.errand == errand and customs.is_run_fairly(result, old self)
 
   // The coin with the hole leaves a seller's tin in no other way.
   claim every holder: Seller {
@@ -242,14 +248,9 @@ fn Market.settle(edit self, deal: Deal) -> Exchange {
   proved require deal.payer != deal.payee
   proved require @money.tin(deal.payer).includes(deal.paid)
   proved require @money.tin(deal.payee).includes(deal.back)
-  claim is_between(result, old self, deal.payer, deal.payee)
+  claim customs.is_between(result, old self, deal.payer, deal.payee)
   claim result.paid.coins == deal.paid and result.back.coins == deal.back
-  claim @money.bed == old @money.bed + lost(result, old self)
-  claim every boat: Boat {
-    every coin: Coin {
-      @money.tin(boat).count(coin) - (old @money).tin(boat).count(coin) == gain(result, boat, coin)
-    }
-  }
+  claim customs.are_coins_moved(result, old self, self)
 
   (payer, payee) = (deal.payer, deal.payee)
   is_long = @setting.range(payer, payee, @time) == :long
