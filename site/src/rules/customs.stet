@@ -1,7 +1,7 @@
 // The market's customs, in the terms that `Market.play` is proved to keep. None of this runs. It's
 // written apart from the code that it judges, so that one slip can't change both.
 import ./canal { distance_squared }
-import ./cast { Boat, Good }
+import ./cast { Boat, Good, Seller }
 import ./change { can_make, is_fewest }
 import ./coins { Coin, Coins }
 import ./errands { Errand, errand_at }
@@ -202,4 +202,25 @@ pub spec fn is_followed_by_errand(turn: Turn, before: Market, halfway: Market) -
     and halfway.are_candles_settled == before.are_candles_settled
     and turn.aside?.errand == (if is_open(halfway) { errand_at(before.time) } else { none })
     and if turn.aside is some(aside) { is_run_fairly(aside, halfway) } else { true }
+}
+
+// Whether `seller` gave the coin with the hole as part of the correct change for `good`.
+pub spec fn is_lucky_change(
+  exchange: Exchange?,
+  good: Good,
+  seller: Seller,
+  market: Market,
+) -> Bool {
+  done = exchange else return false
+  good.seller == seller
+    and done.back.from == :seller(seller)
+    and done.back.coins.has(:holed)
+    and done.back.coins.value() == done.paid.coins.value() - market.setting.price(good)
+}
+
+// The worth of a coin that was thrown to you and fell short, or else 0.
+pub spec fn dropped_on_way_to_you(exchange: Exchange?) -> Int {
+  done = exchange else return 0
+  toss = if done.paid.to == :you { done.paid } else { done.back }
+  toss.short?.value else 0
 }

@@ -53,6 +53,8 @@ pub type Market {
   // Once Somchai has paid just what a candle costs, he has no excuse to come back.
   pub readonly are_candles_settled: Bool = false,
 }
+  // No stall sells more than it had, and neither do you.
+  claim every i in 0..10 { @sold[i] <= @bought[i] <= stock_at_dusk }
 
 pub fn Market.new(take setting: Setting, take money: Money) -> Market {
   Market { setting: Frozen.of(setting), money }
@@ -138,6 +140,29 @@ pub fn Market.play(edit self, move: Move) -> Turn {
 
   claim if succeeds { customs.are_goods_moved(move, old self, self) }
 
+  // The coin with the hole leaves a seller's tin only as change, and comes home only as yours.
+  claim every seller: Seller {
+    if @tin(seller).holed < old @tin(seller).holed {
+      succeeds
+        and ((move is :buy(good, _)
+            and customs.is_lucky_change(result.exchange, good, seller, self))
+          or (result.aside is some(aside)
+            and customs.is_lucky_change(aside.exchange, aside.errand.good, seller, self)))
+    }
+  }
+
+  claim @purse().holed <= old @purse().holed or move is :buy(_, _)
+
+  // Nobody cheats you, or is cheated by you. You lose only what falls short on its way to you.
+  claim if succeeds {
+    @purse().value() + customs.dropped_on_way_to_you(result.exchange)
+      == old @purse().value() + match move {
+        :buy(good, _) => -@setting.price(good)
+        :sell(good) => good.offer
+        else => 0
+      }
+  }
+
   // Whatever has sunk stays where it fell.
   claim @money.bed.starts_with(old @money.bed)
 
@@ -158,16 +183,8 @@ pub fn Market.play(edit self, move: Move) -> Turn {
 }
 
 fn Market.make_move(edit self, move: Move) -> Exchange? {
-  // The coin with the hole leaves a seller's tin in no other way.
-  claim every seller: Seller {
-    if @tin(seller).holed < old @tin(seller).holed {
-      succeeds
-        and move is :buy(good, _)
-        and good.seller == seller
-        and result is some(exchange)
-        and exchange.back.coins.holed > 0
-    }
-  }
+  claim if succeeds { customs.is_deal_for(move, old self, result) }
+  claim if succeeds { customs.are_coins_moved(result, old self, self) }
 
   deal = try @agree(move)
   if move is :buy(good, _) { @bought[Int(good)] += 1 }
@@ -205,15 +222,9 @@ fn Market.agree(self, move: Move) -> Deal? {
 }
 
 fn Market.run_errand(edit self, errand: Errand) -> Aside {
-  spec seller = errand.good.seller
   claim result.errand == errand and customs.is_run_fairly(result, old self)
-
-  // The coin with the hole leaves a seller's tin in no other way.
-  claim every holder: Seller {
-    if @tin(holder).holed < old @tin(holder).holed {
-      holder == seller and result.exchange is some(exchange) and exchange.back.coins.holed > 0
-    }
-  }
+  claim customs.are_coins_moved(result.exchange, old self, self)
+  claim @purse() == old @purse()
 
   (outcome, agreed) = @agree_errand(errand)
   if errand == :courtship and outcome == :settled { @are_candles_settled = true }
