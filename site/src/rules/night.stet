@@ -5,7 +5,7 @@ import ./cast { Good, Seller }
 import ./coins { Coins }
 import ./market { Market, Move }
 import ./money { Money }
-import ./search { wins }
+import ./search { replayed, wins }
 import ./setting { Price, Setting }
 
 pub const last_seed = 9999
@@ -19,6 +19,11 @@ pub type Seed = Int where 1 <= it <= last_seed, "Choose a night from 1 to 9999."
 pub type Night { pub readonly dusk: Market, pub readonly plan: List<Move> }
   // Every night can be won.
   claim wins(@dusk, @plan)
+  claim replayed(@dusk, @plan) is some(end) and end.outcome() == :won
+
+  // It isn't won already. At dusk there's one coin with a hole, and Noi has it.
+  claim @dusk.time == 0 and @dusk.money.bed.is_empty() and @dusk.purse().holed == 0
+  claim @dusk.money.at_dusk.holed == 1 and @dusk.tin(:noi).holed == 1
 
 pub fn Night.from_seed(seed: Seed) -> Night {
   deal_winnable(seed) else deal_winnable(spare_seed) else panic("the spare night can't be won")

@@ -1,4 +1,5 @@
 import ./canal { distance_squared, mooring }
+import ./money { Toss }
 
 expect deal_winnable(spare_seed) is not none
 
@@ -9,29 +10,53 @@ test "a night's plan wins it" (seed: Seed) {
   expect market.outcome() == :won
 }
 
-test "at dusk the only coin with a hole is three boats away" {
-  dusk = Night.from_seed(each(1..=20)).dusk
-  expect dusk.money.at_dusk.holed == 1 and dusk.holder() == :noi
-  expect dusk.range_to(:noi) == :too_far
-
+fn starts_three_boats_away(dusk: Market) -> Bool {
   // One boat is beside you now, a second passes in two turns, and hers is the third.
   beside_you = [0, 2, 4].map(
     time => Seller.all.min_by(
       seller => distance_squared(mooring, dusk.setting.position(:seller(seller), time))
     )
   )
-  expect beside_you.find(:noi) == 2 and beside_you[0] != beside_you[1]
+
+  dusk.money.at_dusk.holed == 1
+    and dusk.holder() == :noi
+    and dusk.range_to(:noi) == :too_far
+    and beside_you.find(:noi) == 2
+    and beside_you[0] != beside_you[1]
 }
 
-test "left alone, Somchai overpays all night" {
-  var market = Night.from_seed(each(1..=20)).dusk
+// This goes by the last toss, and not by `wins`.
+fn ends_with_the_coin_as_change(night: Night) -> Bool {
+  var market = copy night.dusk, last: Toss? = none
+  for move in night.plan { last = market.play(move).exchange?.back }
+  change = last else return false
+  night.plan.last() is some(:buy(_, _))
+    and change.to == :you
+    and change.caught().has(:holed)
+    and market.outcome() == :won
+}
+
+fn overpays_until_dawn(take market: Market) -> Bool {
   while market.outcome() is none {
-    if market.play(:wait).aside is some(aside) and aside.errand == :courtship {
-      expect aside.result is :overpaid(_)
-    }
+    aside = market.play(:wait).aside else continue
+    if aside.errand == :courtship and aside.result is not :overpaid(_) { return false }
   }
 
-  expect market.outcome() == :dawn and not market.is_change_fixed()
+  market.outcome() == :dawn and not market.is_change_fixed()
+}
+
+test "all 9,999 seeds deal a night of their own, which starts as the story says and can be won" {
+  set_time_limit(9m)
+  var dusks = Set<Market>()
+  for seed in 1..=last_seed {
+    night = deal_winnable(seed) else panic("seed {seed} needs the spare night")
+    expect starts_three_boats_away(night.dusk)
+    expect ends_with_the_coin_as_change(night)
+    expect overpays_until_dawn(night.dusk)
+    dusks.add(night.dusk)
+  }
+
+  expect dusks.size == 9999
 }
 
 test "a seed always deals the same night, and the next seed another" {

@@ -10,11 +10,27 @@ const beam_width = 24
 
 data Line { market: Market, moves: List<Move>, effort: Int }
 
+// The market after one move, or none if it's refused.
+fn after(take market: Market, move: Move) -> Market? {
+  _ = market.play(move) catch _ { return none }
+  market
+}
+
+// The market after all of the moves in turn, or none if any is refused.
+pub spec fn replayed(start: Market, moves: [Move]) -> Market? {
+  last = moves.last() else return start
+  after(try replayed(start, moves[..moves.size - 1]), last)
+}
+
 // Whether every one of the moves is allowed, and they leave the coin with the hole in your purse.
 pub fn wins(dusk: Market, moves: [Move]) -> Bool {
+  claim if result { replayed(dusk, moves) is some(end) and end.outcome() == :won }
+
   var market = copy dusk
-  for move in moves {
-    _ = market.play(move) catch _ { return false }
+  for played, move in moves {
+    invariant replayed(dusk, moves[..played]) is some(expected) and identical(expected, market)
+
+    market = after(market, move) else return false
   }
 
   market.purse().has(:holed)
