@@ -1,5 +1,7 @@
 // Steps and readings that the page tests share.
 import test_tabs { BrowserTab, css, open_tab, role, wait }
+import ./rules/coins { Coins }
+import ./rules/market { Move }
 
 // The sound is turned off, since it would move every test into a real browser.
 pub fn open_night(seed: Int) -> BrowserTab {
@@ -45,3 +47,28 @@ pub fn coins_in(tab: BrowserTab, place: Str) -> Text {
 }
 
 pub fn tin(tab: BrowserTab, owner: Str) -> Text { coins_in(tab, ".scene .of-{owner} .tin") }
+
+// Makes any move with the page's own controls, and leaves its coins in the air.
+pub fn begin_move(tab: BrowserTab, move: Move) {
+  seller = move.hailed() else return tab.click("Wait")
+  tab.click(css(".sellers [role=tab]:nth-of-type({Int(seller) + 1})"))
+  match move {
+    :buy(good, _) => tab.click(css("[aria-label^='Buy {good.noun} ']"))
+    :sell(good) => tab.click("Sell {good.noun} for {good.offer}")
+    :break_coin(_, large, _) => tab.click("Break a {large.value}")
+    :ask(_, topic) => tab.click(if topic == :the_coin { "About the coin" } else { "About the candles" })
+    :wait => {}
+  }
+
+  if move is :buy(_, hand) | :break_coin(_, _, hand) { pick_just(tab, hand) }
+  tab.click(css(".buttons .primary"))
+}
+
+fn pick_just(tab: BrowserTab, hand: Coins) {
+  purse = tab.texts(css(".purse .coin"))
+  for i, face in purse {
+    is_wanted = purse[..i].count(earlier => earlier == face) < hand.list().count(coin => coin.label == face)
+    button = css(".purse button:nth-child({i + 1})")
+    if is_wanted != (tab.attribute(button, "aria-pressed") == "true") { tab.click(button) }
+  }
+}

@@ -1,6 +1,5 @@
-import random { Rng }
 import ./night { Night, Seed }
-import ./samples { sample_market, wait_until }
+import ./samples { careless_night, sample_market, wait_until }
 
 const five = Coins { fives: 1 }
 const ten = Coins { tens: 1 }
@@ -68,18 +67,6 @@ test "dawn comes after eighteen turns" {
   expect market.outcome() == :dawn
 }
 
-// Most of these are refused, as a careless player's would be.
-fn careless_move(edit rng: Rng, purse: Coins) -> Move {
-  good = Good.all[rng.below(Good.all.size)]
-  hand = Coins.from_list(rng.sample(purse.list(), rng.between(1, 4)))
-  match rng.below(60) {
-    0 => :wait
-    1..=10 => :sell(good)
-    11..=30 => :break_coin(good.seller, Coin.all[rng.below(Coin.all.size)], hand)
-    else => :buy(good, hand)
-  }
-}
-
 fn net_catch(boat: Boat, coin: Coin, turn: Turn) -> Int {
   exchanges = [turn.exchange, turn.aside?.exchange].filter_map(exchange => exchange)
   tosses = exchanges.flat_map(exchange => [exchange.paid, exchange.back])
@@ -88,11 +75,12 @@ fn net_catch(boat: Boat, coin: Coin, turn: Turn) -> Int {
 }
 
 test "in any night, tins change only by the tosses that a turn reports" (seed: Seed, whim: u32) {
-  var market = Night.from_seed(seed).dusk, rng = random.new(whim)
+  var market = Night.from_seed(seed).dusk
   boats = Seller.all.map(seller => Boat.seller(seller)) + [Boat.you]
-  while market.outcome() is none {
+  moves = careless_night(market, whim)
+  for move in moves {
     before = copy market.money
-    turn = market.play(careless_move(edit rng, market.purse())) catch _ { continue }
+    turn = market.play(move)
     for boat in boats {
       (was, now) = (before.tin(boat), market.money.tin(boat))
       for coin in Coin.all {

@@ -1,8 +1,10 @@
-// A market whose every number is written out, for tests to work their answers from.
+// A market whose every number is written out, for tests to work their answers from, and nights of
+// careless play.
+import random { Rng }
 import ./canal { Rain }
-import ./cast { Seller }
-import ./coins { Coins }
-import ./market { Market }
+import ./cast { Good, Seller }
+import ./coins { Coin, Coins }
+import ./market { Market, Move }
 import ./money { Money }
 import ./setting { Setting }
 
@@ -24,4 +26,28 @@ pub fn sample_market(purse: Coins, tins: [(Seller, Coins)]) -> Market {
 
 pub fn wait_until(edit market: Market, time: Int) {
   while market.time < time { _ = market.play(:wait) }
+}
+
+// Most of these are refused, as a careless player's would be.
+fn careless_move(edit rng: Rng, purse: Coins) -> Move {
+  good = Good.all[rng.below(Good.all.size)]
+  hand = Coins.from_list(rng.sample(purse.list(), rng.between(1, 4)))
+  match rng.below(60) {
+    0 => :wait
+    1..=10 => :sell(good)
+    11..=30 => :break_coin(good.seller, Coin.all[rng.below(Coin.all.size)], hand)
+    else => :buy(good, hand)
+  }
+}
+
+// The careless moves that are allowed, from here to the end of the night.
+pub fn careless_night(take market: Market, whim: Int) -> List<Move> {
+  var moves = List<Move>(), rng = random.new(whim)
+  while market.outcome() is none {
+    move = careless_move(edit rng, market.purse())
+    _ = market.play(move) catch _ { continue }
+    moves.push(move)
+  }
+
+  moves
 }
