@@ -1,5 +1,6 @@
 // Steps and readings that the page tests share.
 import test_tabs { BrowserTab, css, open_tab, role, wait }
+import ./rules/cast { Seller }
 import ./rules/coins { Coins }
 import ./rules/market { Move }
 
@@ -8,6 +9,15 @@ pub fn open_night(seed: Int) -> BrowserTab {
   tab = open_tab("/?night={seed}")
   tab.click("Turn sound off")
   tab
+}
+
+pub table short_name(seller: Seller) -> Str {
+  :noi => "Noi"
+  :daeng => "Daeng"
+  :heng => "Heng"
+  :somchai => "Somchai"
+  :mali => "Mali"
+  :lek => "Lek"
 }
 
 pub fn hail(tab: BrowserTab, name: Str) { tab.click(role(:tab, name)) }
@@ -51,7 +61,7 @@ pub fn tin(tab: BrowserTab, owner: Str) -> Text { coins_in(tab, ".scene .of-{own
 // Makes any move with the page's own controls, and leaves its coins in the air.
 pub fn begin_move(tab: BrowserTab, move: Move) {
   seller = move.hailed() else return tab.click("Wait")
-  tab.click(css(".sellers [role=tab]:nth-of-type({Int(seller) + 1})"))
+  hail(tab, short_name(seller))
   match move {
     :buy(good, _) => tab.click(css("[aria-label^='Buy {good.noun} ']"))
     :sell(good) => tab.click("Sell {good.noun} for {good.offer}")
