@@ -14,6 +14,11 @@ h1 { margin: 0 auto 0 0; font-size: 1.4rem; font-style: italic; color: #ffe3c2; 
 /* In their usual corner, these would hide coins on the canal bed. */
 .stage :global(.zoomable-buttons) { inset: 0.2rem 0.2rem auto auto; scale: 0.85; transform-origin: top right; }
 
+/* In a narrow picture they'd hide a full tin here too, so they get a strip of sky to themselves. */
+@container (max-width: 52rem) {
+  .stage :global(.scene) { box-sizing: border-box; padding-top: 2rem; }
+}
+
 .tale { grid-area: tale; display: grid; align-items: center; min-height: 5.5rem; padding: 0.4rem max(1rem, 50% - 26rem); }
 
 aside {
@@ -30,7 +35,7 @@ aside {
 
 @media (max-width: 56rem) {
   main { grid-template: "header" "hours" "stage" "tale" "panel" / minmax(0, 1fr); height: auto; }
-  .stage { aspect-ratio: 3 / 2; scroll-margin-top: 9rem; }
+  .stage { height: calc(100vw * 2 / 3 + 2rem); scroll-margin-top: 9rem; }
   aside { overflow: visible; border-left: 0; }
 }
 

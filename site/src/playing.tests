@@ -4,6 +4,9 @@ import ./rules/cast { Seller }
 import ./rules/coins { Coins }
 import ./rules/market { Move }
 
+// A laptop, a phone either way up, a tall narrow window and a very wide one.
+pub const windows = [(1280, 800), (320, 640), (740, 360), (900, 1400), (2560, 700)]
+
 // The sound is turned off, since it would move every test into a real browser.
 pub fn open_night(seed: Int) -> BrowserTab {
   tab = open_tab("/?night={seed}")

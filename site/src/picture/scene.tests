@@ -1,6 +1,6 @@
 // These play whole nights on the page, and compare the picture with the proved rules.
 import test_tabs { BrowserTab, css, wait }
-import ../playing { begin_move, coins_in, hail, open_night, short_name, tin }
+import ../playing { begin_move, coins_in, hail, open_night, short_name, tin, windows }
 import ../rules/coins { Coin }
 import ../rules/night { Night, Seed }
 import ../rules/samples { careless_night }
@@ -41,9 +41,6 @@ test "the picture always has every kind of coin in full, and each lands where th
     expect coins_in(tab, ".bed") == faces(market.money.bed.map(sunk => sunk.coin))
   }
 }
-
-// A laptop, a phone either way up, a tall narrow window and a very wide one.
-const windows = [(1280, 800), (320, 640), (740, 360), (900, 1400), (2560, 700)]
 
 // This goes by where the browser has laid things out, and uses none of the game's own numbers.
 fn drawn_within(tab: BrowserTab, ring_class: Str) -> List<Seller> {
