@@ -15,12 +15,12 @@ pub fn open_night(seed: Int) -> BrowserTab {
 }
 
 pub table short_name(seller: Seller) -> Str {
-  :noi => "Noi"
-  :daeng => "Daeng"
-  :heng => "Heng"
+  :noi     => "Noi"
+  :daeng   => "Daeng"
+  :heng    => "Heng"
   :somchai => "Somchai"
-  :mali => "Mali"
-  :lek => "Lek"
+  :mali    => "Mali"
+  :lek     => "Lek"
 }
 
 pub fn hail(tab: BrowserTab, name: Str) { tab.click(role(:tab, name)) }
@@ -69,7 +69,8 @@ pub fn begin_move(tab: BrowserTab, move: Move) {
     :buy(good, _) => tab.click(css("[aria-label^='Buy {good.noun} ']"))
     :sell(good) => tab.click("Sell {good.noun} for {good.offer}")
     :break_coin(_, large, _) => tab.click("Break a {large.value}")
-    :ask(_, topic) => tab.click(if topic == :the_coin { "About the coin" } else { "About the candles" })
+    :ask(_, topic) =>
+      tab.click(if topic == :the_coin { "About the coin" } else { "About the candles" })
     :wait => {}
   }
 
@@ -80,7 +81,8 @@ pub fn begin_move(tab: BrowserTab, move: Move) {
 fn pick_just(tab: BrowserTab, hand: Coins) {
   purse = tab.texts(css(".purse .coin"))
   for i, face in purse {
-    is_wanted = purse[..i].count(earlier => earlier == face) < hand.list().count(coin => coin.label == face)
+    is_wanted =
+      purse[..i].count(earlier => earlier == face) < hand.list().count(coin => coin.label == face)
     button = css(".purse button:nth-child({i + 1})")
     if is_wanted != (tab.attribute(button, "aria-pressed") == "true") { tab.click(button) }
   }

@@ -9,6 +9,9 @@ import ./people { Person }
 
 const coin_pitch = 29
 
+// A tin on the far side of the canal has room for this many rows below the top of the picture.
+const rows_that_fit = 5
+
 table emblem(seller: Seller) -> Good {
   :noi     => :mango
   :daeng   => :pineapple
@@ -76,6 +79,11 @@ pub fn tin_offset(boat: Boat) -> Point {
   Point { x: 0, y: if boat == :you { -94 } else { -129 } }
 }
 
+// A tin with more rows than fit is drawn smaller.
+fn tin_scale(rows: Int) -> F64 { F64(rows_that_fit) / F64(max(rows, rows_that_fit)) }
+
+expect [1, 5, 8].map(tin_scale) == [1.0, 1.0, 0.625]
+
 // The rows stack upward, so that a full tin never hides its owner.
 pub view Tin(boat: Boat, coins: Coins) {
   per_row = if boat == :you { 14 } else { 7 }
@@ -88,7 +96,7 @@ pub view Tin(boat: Boat, coins: Coins) {
     class="tin"
     role="img"
     aria-label="{owner}: {spoken(coins)}"
-    transform="translate(0 {tin_offset(boat).y})"
+    transform="translate(0 {tin_offset(boat).y}) scale({tin_scale(rows)})"
   >
     <rect x={-width / 2} y={18 - height} width={width} height={height} rx="15"/>
     for i, coin in coins.list() key i {

@@ -9,6 +9,10 @@ import ./search { replayed, wins }
 import ./setting { Price, Setting }
 
 pub const last_seed = 9999
+
+// The picture has room for this many, even if they all end in one tin or on the bed.
+pub const most_coins = 54
+
 const deals_to_try = 60
 
 // This stands in for any seed whose own deals all fail. A test shows that it doesn't fail itself.
@@ -24,6 +28,7 @@ pub type Night { pub readonly dusk: Market, pub readonly plan: List<Move> }
   // It isn't won already. At dusk there's one coin with a hole, and Noi has it.
   claim @dusk.time == 0 and @dusk.money.bed.is_empty() and @dusk.purse().holed == 0
   claim @dusk.money.at_dusk.holed == 1 and @dusk.tin(:noi).holed == 1
+  claim @dusk.money.at_dusk.size() <= most_coins
 
 pub fn Night.from_seed(seed: Seed) -> Night {
   deal_winnable(seed) else deal_winnable(spare_seed) else panic("the spare night can't be won")
@@ -101,6 +106,8 @@ fn deal_rains(edit rng: Rng) -> [Rain; 19] {
 
 // Somchai and Mali have no small coins, so he overpays until you give one of them some.
 fn deal_money(edit rng: Rng) -> Money {
+  claim result.at_dusk.size() <= most_coins
+
   purse = Coins { tens: 1, fives: rng.below(2), twos: rng.below(2), ones: rng.between(1, 3) }
   noi = Coins {
     tens: rng.below(2),
@@ -122,5 +129,7 @@ fn deal_money(edit rng: Rng) -> Money {
   somchai = Coins { tens: 2, fives: 4 }
   mali = Coins { tens: rng.below(2), fives: rng.between(2, 3) }
   lek = Coins { tens: 1, fives: rng.between(1, 2), twos: rng.below(3), ones: rng.between(2, 4) }
+  prove purse.size() <= 6 and noi.size() <= 13 and daeng.size() <= 7
+  prove heng.size() <= 9 and mali.size() <= 4 and lek.size() <= 9
   Money([purse, noi, daeng, heng, somchai, mali, lek])
 }
