@@ -107,7 +107,13 @@ pub fn Coins.without(self, part: Coins) -> Coins {
 }
 
 // The coins that a seller is willing to spend, which are all but the one with the hole.
-pub fn Coins.plain(self) -> Coins { Coins { ..self, holed: 0 } }
+pub fn Coins.plain(self) -> Coins {
+  claim every coin: Coin {
+    result.count(coin) == if coin == :holed { 0 } else { @count(coin) }
+  }
+
+  Coins { ..self, holed: 0 }
+}
 
 // Whether `coin` is here and nothing is worth less. A plain 2 goes before the coin with the hole.
 pub spec fn Coins.has_as_smallest(self, coin: Coin) -> Bool {

@@ -219,8 +219,19 @@ pub spec fn is_lucky_change(
 }
 
 // The worth of a coin that was thrown to you and fell short, or else 0.
-pub spec fn dropped_on_way_to_you(exchange: Exchange?) -> Int {
+spec fn dropped_on_way_to_you(exchange: Exchange?) -> Int {
   done = exchange else return 0
   toss = if done.paid.to == :you { done.paid } else { done.back }
   toss.short?.value else 0
+}
+
+// Whether `purse` is down by just the price, or up by just the offer, but for what fell short.
+pub spec fn is_square(move: Move, exchange: Exchange?, before: Market, purse: Coins) -> Bool {
+  earned = match move {
+    :buy(good, _) => -before.setting.price(good)
+    :sell(good) => good.offer
+    else => 0
+  }
+
+  purse.value() == before.purse().value() + earned - dropped_on_way_to_you(exchange)
 }

@@ -2,6 +2,11 @@ import ./samples { sample_market, wait_until }
 
 const fives = Coins { fives: 4 }
 
+test "each errand comes round every fifth turn" {
+  round: List<Errand?> = [:courtship, :spite, none, :soup, none]
+  for time in 0..18 { expect errand_at(time) == round[time % 5] }
+}
+
 expect Errand.soup.payment(Coins { tens: 1, twos: 1, ones: 1 }, 3) == Coins { twos: 1, ones: 1 }
 expect Errand.soup.payment(Coins { tens: 1, twos: 2 }, 3) == Coins { twos: 2 }
 expect Errand.soup.payment(Coins { holed: 1, ones: 1 }, 3) is none

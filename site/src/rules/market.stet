@@ -154,14 +154,7 @@ pub fn Market.play(edit self, move: Move) -> Turn {
   claim @purse().holed <= old @purse().holed or move is :buy(_, _)
 
   // Nobody cheats you, or is cheated by you. You lose only what falls short on its way to you.
-  claim if succeeds {
-    @purse().value() + customs.dropped_on_way_to_you(result.exchange)
-      == old @purse().value() + match move {
-        :buy(good, _) => -@setting.price(good)
-        :sell(good) => good.offer
-        else => 0
-      }
-  }
+  claim if succeeds { customs.is_square(move, result.exchange, old self, @purse()) }
 
   // Whatever has sunk stays where it fell.
   claim @money.bed.starts_with(old @money.bed)
@@ -185,6 +178,13 @@ pub fn Market.play(edit self, move: Move) -> Turn {
 fn Market.make_move(edit self, move: Move) -> Exchange? {
   claim if succeeds { customs.is_deal_for(move, old self, result) }
   claim if succeeds { customs.are_coins_moved(result, old self, self) }
+  claim if succeeds { customs.is_square(move, result, old self, @purse()) }
+  claim @purse().holed <= old @purse().holed or move is :buy(_, _)
+  claim every seller: Seller {
+    if @tin(seller).holed < old @tin(seller).holed {
+      succeeds and move is :buy(good, _) and customs.is_lucky_change(result, good, seller, self)
+    }
+  }
 
   deal = try @agree(move)
   if move is :buy(good, _) { @bought[Int(good)] += 1 }
@@ -225,6 +225,11 @@ fn Market.run_errand(edit self, errand: Errand) -> Aside {
   claim result.errand == errand and customs.is_run_fairly(result, old self)
   claim customs.are_coins_moved(result.exchange, old self, self)
   claim @purse() == old @purse()
+  claim every seller: Seller {
+    if @tin(seller).holed < old @tin(seller).holed {
+      customs.is_lucky_change(result.exchange, errand.good, seller, self)
+    }
+  }
 
   (outcome, agreed) = @agree_errand(errand)
   if errand == :courtship and outcome == :settled { @are_candles_settled = true }
