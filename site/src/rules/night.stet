@@ -106,7 +106,9 @@ fn deal_rains(edit rng: Rng) -> [Rain; 19] {
 
 // Somchai and Mali have no small coins, so he overpays until you give one of them some.
 fn deal_money(edit rng: Rng) -> Money {
-  claim result.at_dusk.size() <= most_coins
+  claim result.at_dusk.size() <= most_coins and result.bed.is_empty()
+  claim result.at_dusk.holed == 1 and result.tin(:seller(:noi)).holed == 1
+  claim result.tin(:you).holed == 0
 
   purse = Coins { tens: 1, fives: rng.below(2), twos: rng.below(2), ones: rng.between(1, 3) }
   noi = Coins {
