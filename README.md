@@ -5,7 +5,7 @@ You spent your grandmother's lucky coin on limes, and have one rainy night in a 
 The page is HTML and SVG, written in Stet. Stet's pages are experimental, and this one has been tried only in Chromium.
 
     stet run --watch    # serves the page, and prints its address
-    stet test           # runs the tests, some of them in Chromium
+    stet test           # runs the tests, some of them in Chromium, in a few minutes
     stet prove          # proves the claims
     stet release        # writes the site to site/dist
 
@@ -17,25 +17,39 @@ Any turn can be taken back, and Grandmother will suggest a move if you ask. Her 
 
 ## The rules, and how they're kept
 
-**No coin appears or vanishes.** It's proved that the tins, your purse and the canal bed always hold as many of each kind of coin as they did at dusk. That the picture draws them all, even in the middle of a toss, is tested.
+The page changes the market only through `Market.play`, and what's proved of a turn is claimed there.
 
-**What falls short stays on the bed.** It's proved that a toss loses a coin exactly when it's long and has three or more, and that no turn removes or moves a sunken coin. Which tosses are long, and that it's the smallest coin that falls, are tested. A coin that's thrown counts as paid. If the lucky coin sinks, the night is lost.
+**No coin appears or vanishes.** It's proved that the tins, your purse and the canal bed always hold as many of each kind of coin as they did at dusk, and that a turn changes them, kind by kind, by just the tosses that it reports. The stalls and your basket change by just what you bought or sold. The picture is only tested: over several whole nights it has every kind in full, even in the middle of a toss, and each coin ends where the rules put it.
 
-**Change is given in the fewest coins.** It's proved that any change, to you or to another seller, is exact, and that no other handful from that tin has fewer coins. You're told that a seller can't make your change only if no handful would. Then there's no sale, except to Somchai, who lets Mali keep the difference.
+**Every coin can be seen.** This is only tested. Chromium measures that no coin at rest is cut off, or under another coin, a tin or a button, in five sizes of window. That's done for a bed with sunken coins, and for each turn of two nights that fill a tin with 35 and 26 coins. A tin of more than 35 is drawn smaller, which no page test reaches. A night is proved to have at most 54 coins, and the bed is tested to have room for them all.
 
-**The lucky coin leaves a tin only as correct change.** This is proved, both for your moves and for the sellers' errands.
+**What falls short stays on the bed.** It's proved that a toss loses a coin exactly when it's beyond the easy reach and has three or more, that the coin is its smallest, and that no turn removes or moves a sunken coin. A coin that's thrown counts as paid, so it's proved that your purse changes by just the price or the offer, less what falls short on its way to you. If the lucky coin sinks, the night is lost.
 
-**Tosses are possible exactly within reach.** It's proved that every deal is between boats within reach, that your move is refused for distance exactly when the seller is beyond it, and that within it the exact price always buys what's in stock. That the ring on the screen is that reach is tested, by measuring the picture in Chromium for two boats through a whole night.
+**Change is given in the fewest coins.** It's proved that any change, to you or to another seller, is exact, and that no other handful from that tin has fewer coins. What you're paid for a sale is the fewest that leave out the lucky coin. Every refusal is proved to be true, so you're told that a seller can't count something out only if no such handful would do. Putting a refusal into words is only tested.
 
-**Every night can be won.** This is checked each time that a night is dealt: a search proposes a plan, and the night is used only if replaying that plan wins. It's proved that no night can skip the check. If 60 deals all failed, a seed would get a spare night, which a test deals. None of the 9,999 seeds needed it in a one-off run of them all, which the tests don't repeat.
+**Only Somchai overpays.** It's proved that the errand that's due is run exactly when the night goes on, the buyer is within reach and has the money, and, for Somchai, he hasn't yet paid just a candle's price. The buyer pays by habit: Daeng with her largest coin if that's enough, and otherwise as near to the price as can be. Only if no handful makes the change does Somchai let Mali keep it, or anyone else go without.
 
-The rest is only tested: that the coin starts three boats away, the sellers' habits, the stories and endings, Grandmother's advice, saving, and the controls. No test checks how the animation looks or how the coins sound.
+**The lucky coin leaves a tin only as correct change.** This is proved, both for your moves and for the sellers' errands, and so is that only a purchase brings it home.
+
+**Tosses are possible exactly within reach.** It's proved that every toss is between boats within reach, and that until the night ends, your move is refused for distance exactly when the seller is beyond it. Within reach, it's proved that you can always ask, and can make just these deals:
+
+- buy what's in stock, with any coins of yours that cover the price with none to spare, if some handful makes the change
+- sell what's in your basket, if some handful of the buyer's plain coins makes the offer
+- break a seller's 5, 10 or 20, with any smaller coins of yours that come to the same
+
+That the rings on the screen are that reach is tested, by measuring all six boats in Chromium through two nights. Those have a boat at every place in every rain, and the window goes through five sizes.
+
+**Every night can be won.** This is checked each time that a night is dealt: a search proposes a plan, and the night is used only if replaying that plan wins. So it's proved that any night that's dealt starts with the one lucky coin in Noi's tin, and has a plan whose moves are all allowed and bring it home. That the dealing finds such a night is tested, for all 9,999 seeds, along with the coin's being three boats away. If 60 deals all failed, a seed would get a spare night, and none does. That test runs the rules as native code. To run it on the page's JavaScript, which takes some three minutes, use `stet test site/src/rules/night.tests --js`.
+
+**Where the proofs stop.** They cover calls that return, so they don't rule out a panic, though every deal is proved to toss only coins that its tins have. They say nothing of handfuls so large that their worth overflows. The claims share with the code the tables of prices, goods and rain, where the boats are, how distance is measured, where a coin sinks, and which errand is due, so those are only tested.
+
+The rest is only tested too: the stories and endings, Grandmother's advice, saving, and the controls. No test checks how the animation looks or how the coins sound.
 
 ## The code
 
 | In site/src | What it has |
 |-|-|
-| rules/ | The game as plain functions, with all of the claims. Start at market.stet |
+| rules/ | The game as plain functions, with all of the claims. Start at market.stet, whose claims are spelled out in customs.stet |
 | words/ | What the sellers say, the endings, and the page's phrases |
 | picture/ | The SVG scene |
 | panel/ | The controls and dialogs |
