@@ -53,3 +53,20 @@ test "endings are kept from night to night, and each counts once" {
   expect tab.texts(css(".found")) == ["In Circulation", "Still Owing"]
   expect tab.is_visible("You’ve found 2 of 9 endings.")
 }
+
+test "a move in a tab that was left open doesn't undo the turns played in another" {
+  (tab, left_open) = (open_night(1), open_tab("/?night=1"))
+  wait_turns(tab, 4)
+  wait_turns(left_open, 1)
+  tab.reload()
+  expect tab.texts(css(".now b")) == ["11:30 pm"]
+}
+
+test "trying a night from a link doesn't erase the one that you were playing" {
+  tab = open_night(1)
+  wait_turns(tab, 4)
+  tab.visit("/?night=2")
+  wait_turns(tab, 1)
+  tab.visit("/?night=1")
+  expect tab.texts(css(".now b")) == ["11:00 pm"]
+}
