@@ -1,5 +1,7 @@
+import random
 import test_tabs { css, open_tab }
 import ./playing { buy, open_night, tin, wait_turns }
+import ./words/phrases { clock }
 
 with test_tabs
 
@@ -69,4 +71,37 @@ test "trying a night from a link doesn't erase the one that you were playing" {
   wait_turns(tab, 1)
   tab.visit("/?night=1")
   expect tab.texts(css(".now b")) == ["11:00 pm"]
+}
+
+type Step = visit(Seed) | reload | wait | take_back
+
+test "in any mix of tabs, links and reloads, a night keeps each turn until it's taken back" {
+  set_time_limit(4m)
+  var rng = random.new(each(1, 2)), turns_played = [0; 4], showing = [1, 1]
+  tabs = [open_night(1), open_tab("/")]
+  for _ in 0..30 {
+    steps: [Step; 6] = [:visit(rng.between(1, 3)), :reload, :wait, :wait, :wait, :take_back]
+    which = rng.below(2)
+    edit played = turns_played[showing[which]]
+    match steps[rng.below(steps.size)] {
+      :visit(linked) => {
+        tabs[which].visit("/?night={linked}")
+        showing[which] = linked
+      }
+      :reload => tabs[which].reload()
+      :wait => {
+        wait_turns(tabs[which], 1)
+        played += 1
+      }
+      :take_back => {
+        tabs[which].press("z")
+        played = max(played - 1, 0)
+      }
+    }
+
+    for i, tab in tabs {
+      expect tab.is_visible("Night {showing[i]}")
+      expect tab.texts(css(".now b")) == [clock(turns_played[showing[i]])]
+    }
+  }
 }
