@@ -8,10 +8,22 @@ import ./rules/night { Seed }
 
 pub live can_move = game.market.outcome() is none and playback.in_the_air is none
 
-pub fn start(seed: Seed) {
+// A half-made deal and a piece of advice are for one turn, and another tab may end it too.
+task clear_counter {
+  restart on game.seed, game.turns
+
+  draft.clear()
+  advice.forget()
+}
+
+pub fn carry_on(seed: Seed) {
   playback.skip()
-  game.start(seed)
-  clear_counter()
+  game.open(seed)
+}
+
+pub fn start(seed: Seed) {
+  carry_on(seed)
+  game.return_to_dusk()
 }
 
 pub fn choose(offer: Offer) {
@@ -24,7 +36,6 @@ pub fn play(move: Move) {
   before = game.market
   turn = game.play(move) else return
   playback.show(turn, before)
-  clear_counter()
 
   // On a phone, the picture has been scrolled away to reach the purse.
   Window.scroll_into_view("stage")
@@ -33,10 +44,4 @@ pub fn play(move: Move) {
 pub fn take_back() {
   playback.skip()
   game.take_back()
-  clear_counter()
-}
-
-fn clear_counter() {
-  draft.clear()
-  advice.forget()
 }

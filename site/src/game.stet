@@ -1,26 +1,30 @@
 // The night that's being played. Only its number and its moves are saved, and the rest is replayed
 // from those, so no saved text can put the market in a state that breaks its rules.
-import json { Json }
 import router
 import storage
 import ./rules/market { Market, Move, Turn }
 import ./rules/night { Night, Seed }
+import ./rules/progress { Progress }
 import ./words/endings { Ending, endings_of }
-
-data Progress { seed: Seed = 1, moves: List<Move> = [] }
-Progress is Json
 
 live saved = storage.slot("progress", Progress {})
 live collection = storage.slot("endings", List<Ending>())
 
 pub var seed: Seed = seed_in_address() else @saved.value.seed
-pub var night = Night.from_seed(@seed)
+pub live night = Night.from_seed(@seed)
 
-pub var turns =
-  turns_from(@night.dusk, if @seed == @saved.value.seed { @saved.value.moves } else { [] })
-
+// A tab keeps no copy of the moves, so it can't save stale ones over another tab's.
+pub live turns = turns_from(@night.dusk, @saved.value.moves_of(@seed))
 pub live market = market_after(@night.dusk, @turns)
 pub live endings_found = @collection.value
+pub live nights_begun = @saved.value.nights_begun()
+
+// A reload then comes back to this night, whichever one another tab has played since.
+task keep_seed_in_address {
+  restart on @seed
+
+  router.replace("?night={@seed}")
+}
 
 fn seed_in_address() -> Seed? { Seed.of(try router.query("night")?.to_int()) }
 
@@ -42,19 +46,15 @@ fn market_after(take replayed: Market, played: [Turn]) -> Market {
   replayed
 }
 
-pub fn start(chosen: Seed) {
-  @seed = chosen
-  @night = Night.from_seed(chosen)
-  @turns = []
-  router.replace("?night={chosen}")
-  save()
-}
+// The night carries on from where you left it.
+pub fn open(chosen: Seed) { @seed = chosen }
+
+pub fn return_to_dusk() { save([]) }
 
 // Returns none if the move is refused.
 pub fn play(move: Move) -> Turn? {
   turn = try turns_from(@market, [move]).first()
-  @turns.push(turn)
-  save()
+  save(@turns + [turn])
   for ending in endings_of(@market) {
     @collection.change(found => if not found.has(ending) { found.push(ending) })
   }
@@ -63,10 +63,10 @@ pub fn play(move: Move) -> Turn? {
 }
 
 pub fn take_back() {
-  _ = @turns.pop()
-  save()
+  if not @turns.is_empty() { save(@turns[..@turns.size - 1]) }
 }
 
-fn save() {
-  @saved.set(Progress { seed: @seed, moves: @turns.map(turn => turn.move) })
+fn save(played: [Turn]) {
+  (number, moves) = (@seed, played.map(turn => turn.move))
+  @saved.change(progress => progress.record(number, moves))
 }

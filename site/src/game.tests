@@ -1,5 +1,6 @@
+import json
 import random
-import test_tabs { css, open_tab }
+import test_tabs { css, open_tab, role }
 import ./playing { buy, open_night, tin, wait_turns }
 import ./words/phrases { clock }
 
@@ -104,4 +105,59 @@ test "in any mix of tabs, links and reloads, a night keeps each turn until it's 
       expect tab.texts(css(".now b")) == [clock(turns_played[showing[i]])]
     }
   }
+}
+
+test "a night that you've begun is listed, and Enter carries on with it" {
+  tab = open_night(12)
+  wait_turns(tab, 2)
+  tab.visit("/?night=3")
+  wait_turns(tab, 1)
+  tab.click("Night 3")
+  expect tab.is_visible("Nights that you’ve begun: 3, 12")
+  tab.type("Night number", "12")
+  tab.press_in("Night number", "enter")
+  expect tab.is_visible("10:00 pm") and tab.address() == "/?night=12"
+  tab.click("Night 12")
+  tab.click("Start over")
+  expect tab.is_visible("9:00 pm")
+  tab.click("Night 12")
+  expect tab.is_visible("Nights that you’ve begun: 3")
+}
+
+test "the next night is one that you haven't begun" {
+  tab = open_night(2)
+  wait_turns(tab, 1)
+  tab.visit("/?night=1")
+  wait_turns(tab, 18)
+  tab.click("Next night")
+  tab.click("Night 3")
+  expect tab.is_visible("Nights that you’ve begun: 1, 2")
+}
+
+test "a turn in another tab puts away a half-made deal, but only on the same night" {
+  tab = open_night(1)
+  tab.click("What would Grandmother do?")
+  wait_turns(open_tab("/?night=2"), 1)
+  expect tab.count(css(".advice")) == 1 and tab.count(css(".choice[aria-pressed=true]")) == 1
+  wait_turns(open_tab("/?night=1"), 1)
+  expect tab.count(css(".advice, aside [aria-pressed=true]")) == 0
+}
+
+test "a night that was saved before others could be put aside carries on" {
+  tab = open_night(1)
+  tab.store(:local, "progress", `{"seed":3,"moves":["wait",{"buy":["coffee",{"fives":1}]}]}`)
+  tab.visit("/")
+  expect tab.is_visible("Night 3") and tab.is_visible("10:00 pm")
+}
+
+test "a night can be played where nothing can be saved" {
+  tab = open_night(1)
+  wait_turns(tab, 1)
+  tab.set_storage_full(true)
+  wait_turns(tab, 3)
+  tab.click("Take back")
+  tab.hide()
+  tab.show()
+  expect tab.is_visible("10:30 pm")
+  expect tab.has_text(role(:alert), "couldn't be saved")
 }

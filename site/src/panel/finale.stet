@@ -5,7 +5,7 @@ import ../game
 import ../picture/coin { Token }
 import ../picture/people { Portrait }
 import ../rules/market { Market }
-import ../rules/night { last_seed }
+import ../rules/night { Seed, last_seed }
 import ./nights { Collection }
 import ../words/endings { Ending, endings_of, epilogue }
 
@@ -20,6 +20,13 @@ pub view Closing(market: Market) {
   if @is_open {
     <Finale reached={endings_of(market)} on.close={@is_open = false}/>
   }
+}
+
+// This passes over the nights that you've begun, since starting one of those would erase it.
+fn next_night() -> Seed {
+  var next: Seed = game.seed % last_seed + 1
+  while next != game.seed and game.nights_begun.has(next) { next = next % last_seed + 1 }
+  next
 }
 
 view Finale(reached: [Ending], on.close) {
@@ -42,9 +49,7 @@ view Finale(reached: [Ending], on.close) {
     <footer>
       <button on.click={on.close()}>"Look around"</button>
       <button on.click={commands.start(game.seed)}>"Try this night again"</button>
-      <button class="primary" on.click={commands.start(game.seed % last_seed + 1)}>
-        "Next night"
-      </button>
+      <button class="primary" on.click={commands.start(next_night())}>"Next night"</button>
     </footer>
   </dialog.Dialog>
 }

@@ -7,26 +7,36 @@ import ../words/endings { Ending }
 
 pub view Nights(on.close) {
   var chosen: Seed? = game.seed
+  live is_begun = @chosen is some(seed) and game.nights_begun.has(seed)
 
-  fn set_out() {
-    commands.start(@chosen else return)
+  fn set_out(from_dusk: Bool) {
+    seed = @chosen else return
+    if from_dusk { commands.start(seed) } else { commands.carry_on(seed) }
     on.close()
   }
 
   <dialog.Dialog aria-label="Nights" on.close={on.close()}>
     <h2>"Choose a night"</h2>
-    <form on.submit={set_out()}>
+    <form on.submit={set_out(not @is_begun)}>
       <p>
         "Each of the {last_seed.with_commas()} nights has its own tins, prices and rain, and each can be won."
       </p>
       <label>"Night number" <input inputmode="numeric" value={edit @chosen}/></label>
+      if not game.nights_begun.is_empty() {
+        <p class="begun">"Nights that you’ve begun: {game.nights_begun.map(seed => "{seed}").join(", ")}"</p>
+      }
       <Collection/>
       <footer>
         <button type="button" on.click={on.close()}>"Cancel"</button>
         <button type="button" on.click={@chosen = Random.below(last_seed) + 1}>
           "Pick for me"
         </button>
-        <button class="primary" disabled={@chosen is none}>"Start at dusk"</button>
+        if @is_begun {
+          <button type="button" on.click={set_out(true)}>"Start over"</button>
+        }
+        <button class="primary" disabled={@chosen is none}>
+          if @is_begun { "Carry on" } else { "Start at dusk" }
+        </button>
       </footer>
     </form>
   </dialog.Dialog>
