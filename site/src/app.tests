@@ -146,3 +146,11 @@ test "a turn plays out with sound, which stays off once it's turned off" {
   tab.reload()
   expect tab.is_visible("Turn sound on")
 }
+
+test "holding Z takes back one turn, and not the whole night" {
+  tab = open_night(1)
+  wait_turns(tab, 4)
+  tab.key_down("z")
+  for _ in 0..5 { tab.key_repeat("z") }
+  expect tab.texts(css(".now b")) == ["10:30 pm"]
+}
