@@ -154,3 +154,22 @@ test "holding Z takes back one turn, and not the whole night" {
   for _ in 0..5 { tab.key_repeat("z") }
   expect tab.texts(css(".now b")) == ["10:30 pm"]
 }
+
+test "no key that's held down plays or takes back a second turn" {
+  set_time_limit(2m)
+  tab = open_night(1)
+  wait_turns(tab, 3)
+  for button in ["Wait", "Take back"] {
+    for key in keys.map(command => "{command.keys}") + ["enter", "space"] {
+      tab.focus(button)
+      tab.key_down(key)
+      wait(9s)
+      after_one_press = tab.texts(css(".now b"))
+      tab.key_repeat(key)
+      wait(9s)
+      expect tab.texts(css(".now b")) == after_one_press
+      tab.key_up(key)
+      wait(9s)
+    }
+  }
+}
