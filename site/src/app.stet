@@ -33,7 +33,15 @@ const keys: List<Command<Shortcut>> = [
 var sheet: Sheet? = none
 var listener = shortcuts.Listener()
 
-fn run(shortcut: Shortcut) {
+fn press(key: KeyEvent) {
+  // A held key counts once, or it would run through a whole night. Enter would press its button
+  // again.
+  if key.repeat {
+    if key.key == "Enter" { key.prevent_default() }
+    return
+  }
+
+  shortcut = @listener.press(key, keys) else return
   match shortcut {
     :deal => if draft.offer is not none { commands.play(draft.move) }
     :wait => commands.play(:wait)
@@ -42,10 +50,7 @@ fn run(shortcut: Shortcut) {
 }
 
 view Page() {
-  <main
-    class="dark"
-    on.keydown={if @listener.press(event, keys) is some(shortcut) { run(shortcut) }}
-  >
+  <main class="dark" on.keydown={press(event)}>
     <Masthead/>
     <Hours market={playback.shown}/>
     <div id="stage" class="stage">
