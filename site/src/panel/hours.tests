@@ -1,4 +1,4 @@
-import test_tabs { css }
+import test_tabs { BrowserTab, css }
 import ../playing { open_night, toss }
 
 with test_tabs
@@ -15,4 +15,23 @@ test "the strip tells the time, and what's coming" {
   expect tab.texts(css(".now > *")) == ["9:30 pm", "Downpour, 17 turns left"]
   expect tab.attribute(css(".hours .past"), "data-tip")
     == "9:00 pm. Steady rain. Somchai is due to buy a candle."
+}
+
+// Tabs along the strip, and returns all that Enter brings up there.
+fn found_by_keys(tab: BrowserTab) -> Text {
+  var found = ""
+  tab.focus("How to play")
+  tab.press("tab")
+  while tab.count(css(".hours :focus")) == 1 {
+    tab.press("enter")
+    found.add(tab.texts(css("dialog, [role=dialog], [role=tooltip]")).join(" "))
+    tab.press("escape")
+    tab.press("tab")
+  }
+
+  found
+}
+
+test "with only a keyboard, you can find out whose errand is due when" {
+  expect found_by_keys(open_night(1)).contains("Old Heng is due to buy limes.")
 }
