@@ -1,5 +1,5 @@
 import test_tabs { BrowserTab, css }
-import ../playing { open_night, toss }
+import ../playing { open_night, toss, wait_turns }
 
 with test_tabs
 
@@ -34,4 +34,16 @@ fn found_by_keys(tab: BrowserTab) -> Text {
 
 test "with only a keyboard, you can find out whose errand is due when" {
   expect found_by_keys(open_night(1)).contains("Old Heng is due to buy limes.")
+}
+
+test "all that a mouse finds by hovering can be found with the keyboard" {
+  tab = open_night(each(1, 77))
+  wait_turns(tab, each(0, 3))
+  found = found_by_keys(tab)
+  tips = "[data-tip]:not(button, [tabindex='0'])"
+  expect tab.count(css(tips)) == turns_in_night
+  for n in 1..=turns_in_night {
+    expect tab.attribute(css("{tips}:nth-child({n})"), "data-tip") is some(tip)
+      and found.contains(tip)
+  }
 }
