@@ -10,7 +10,7 @@ import ./game
 import ./panel/counter
 import ./panel/finale { Closing }
 import ./panel/help { Help }
-import ./panel/hours { Hours }
+import ./panel/hours { Hours, Timetable }
 import ./panel/nights { Nights }
 import ./panel/stall { Stall }
 import ./panel/tale { Diary, Tale }
@@ -21,7 +21,7 @@ import ./words/story
 
 const config = site.Config { base: "./" }
 
-type Sheet = diary | nights | help
+type Sheet = diary | timetable | nights | help
 type Shortcut = deal | wait | take_back
 
 const keys: List<Command<Shortcut>> = [
@@ -52,7 +52,7 @@ fn press(key: KeyEvent) {
 view Page() {
   <main class="dark" on.keydown={press(event)}>
     <Masthead/>
-    <Hours market={playback.shown}/>
+    <Hours market={playback.shown} on.open={@sheet = :timetable}/>
     <div id="stage" class="stage">
       <Zoomable label="The canal" most={3.0} fills={true}>
         <Scene
@@ -107,6 +107,7 @@ view Panel() {
 view OpenSheet(open: Sheet) {
   match open {
     :diary => <Diary turns={game.turns} on.close={@sheet = none}/>
+    :timetable => <Timetable market={playback.shown} on.close={@sheet = none}/>
     :nights => <Nights on.close={@sheet = none}/>
     :help => <Help on.close={@sheet = none}><shortcuts.Sheet commands={keys}/></Help>
   }

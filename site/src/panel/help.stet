@@ -34,7 +34,7 @@ pub view Help(children: view(), on.close) {
       </dd>
       <dt>"The others"</dt>
       <dd>
-        "Sellers buy from each other too, with the same reach as yours, so the coin may change boats. The strip of hours has a dot for each errand, and a ring when the boat that has the coin will be in reach."
+        "Sellers buy from each other too, with the same reach as yours, so the coin may change boats. The strip of hours has a dot for each errand, and a ring when the boat that has the coin will be in reach. Press the clock to read it in words."
       </dd>
     </dl>
     children()

@@ -1,23 +1,37 @@
 // The whole night at a glance: the rain to come, the errands, and when the coin is within reach.
 import icons { Icon }
+import widgets/dialog
 import ../rules/canal { Rain, Range }
 import ../rules/errands { errand_at }
 import ../rules/market { Market }
 import ../rules/setting { Time, turns_in_night }
 import ../words/phrases { clock }
 
-pub view Hours(market: Market) {
+pub view Hours(market: Market, on.open) {
   <section class="hours" aria-label="The night ahead">
-    <p class="now">
+    <button class="now plain" aria-haspopup="dialog" on.click={on.open()}>
       <b>{clock(market.time)}</b>
       <small>
         "{market.rain().title}, {(turns_in_night - market.time).with_noun("turn", "turns")} left"
       </small>
-    </p>
+    </button>
     <ol>
       for time in 0..turns_in_night { <Hour market={market} time={time}/> }
     </ol>
   </section>
+}
+
+// The strip in words, for a keyboard or a finger, which can't hover over it.
+pub view Timetable(market: Market, on.close) {
+  <dialog.Dialog aria-label="Hour by hour" on.close={on.close()}>
+    <h2 tabindex="-1" autofocus>"Hour by hour"</h2>
+    <div class="timetable">
+      for time in 0..turns_in_night {
+        <p class.gone={time < market.time}>{summary(market, time)}</p>
+      }
+    </div>
+    <footer><button on.click={on.close()}>"Close"</button></footer>
+  </dialog.Dialog>
 }
 
 table nearness(range: Range?) -> Str {
@@ -33,21 +47,24 @@ fn range_to_coin(market: Market, time: Time) -> Range? {
   market.setting.range(:you, :seller(try market.holder()), time)
 }
 
-view Hour(market: Market, time: Time) {
+fn summary(market: Market, time: Time) -> Text {
   rain = market.setting.rains[time]
-  range = range_to_coin(market, time)
   due = errand_at(time).map(errand => " {errand.buyer.title} is due to buy {errand.good.noun}.")
     else ""
-  summary = "{clock(time)}. {rain.title}.{nearness(range)}{due}"
+  "{clock(time)}. {rain.title}.{nearness(range_to_coin(market, time))}{due}"
+}
+
+view Hour(market: Market, time: Time) {
+  range = range_to_coin(market, time)
 
   <li
     class="range-{(range else :too_far).name}"
     class.past={time < market.time}
     class.current={time == market.time}
-    aria-label={summary}
-    data-tip={summary}
+    aria-label={summary(market, time)}
+    data-tip={summary(market, time)}
   >
-    <Weather rain={rain}/>
+    <Weather rain={market.setting.rains[time]}/>
     <span class="marks">
       if range is some(:easy | :long) { <span class="ring"></span> }
       if errand_at(time) is some(errand) { <span class="errand of-{errand.buyer.name}"></span> }
