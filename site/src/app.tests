@@ -173,3 +173,11 @@ test "no key that's held down plays or takes back a second turn" {
     }
   }
 }
+
+test "on a phone held sideways, Mali's tin is on the screen as Somchai's coin flies to it" {
+  set_time_limit(2m)
+  tab = open_night(1)
+  tab.resize(740, 360)
+  tab.click("Wait")
+  expect tab.bounding_box(css(".scene .of-mali .tin")).y >= 0.0
+}
