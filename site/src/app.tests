@@ -181,3 +181,18 @@ test "on a phone held sideways, Mali's tin is on the screen as Somchai's coin fl
   tab.click("Wait")
   expect tab.bounding_box(css(".scene .of-mali .tin")).y >= 0.0
 }
+
+test "in any window, a turn brings the whole picture onto the screen" {
+  set_time_limit(4m)
+  tab = open_night(1)
+  for width in [320, 740, 896, 932, 1280] {
+    for height in [300, 430, 800] {
+      tab.resize(width, height)
+      tab.click("What would Grandmother do?")
+      tab.click("Wait")
+      picture = tab.bounding_box(css(".stage"))
+      expect picture.y > -1.0 and picture.y + picture.height < F64(height + 1)
+      tab.click("Take back")
+    }
+  }
+}
