@@ -8,7 +8,7 @@ main {
 header { grid-area: header; display: flex; flex-wrap: wrap; align-items: center; gap: 0 0.2rem; padding: 0.4rem 1rem; }
 h1 { margin: 0 auto 0 0; font-size: 1.4rem; font-style: italic; color: #ffe3c2; text-shadow: 0 0 14px #ff5470; }
 
-.stage { grid-area: stage; container-type: size; }
+.stage { grid-area: stage; container-type: size; max-height: 100svh; }
 .stage :global(.scene) { width: 100cqw; height: 100cqh; }
 
 /* In their usual corner, these would hide coins on the canal bed. */
@@ -35,7 +35,9 @@ aside {
 
 @media (max-width: 56rem) {
   main { grid-template: "header" "hours" "stage" "tale" "panel" / minmax(0, 1fr); height: auto; }
-  .stage { height: calc(100vw * 2 / 3 + 2rem); scroll-margin-top: 9rem; }
+
+  /* The hours scroll into view with the picture, as far as there's room for them. */
+  .stage { --height: calc(100vw * 2 / 3 + 2rem); height: var(--height); scroll-margin-top: clamp(0px, 100svh - var(--height), 9rem); }
   aside { overflow: visible; border-left: 0; }
 }
 
