@@ -1,5 +1,5 @@
 // These play night 1, and their answers are worked out by hand from the tins in the first test.
-import test_tabs { css, open_tab, wait }
+import test_tabs { BrowserTab, css, open_tab, role, wait }
 import ./playing { buy, coins_in, hail, open_night, pick, tin, toss, wait_turns }
 
 with test_tabs
@@ -195,4 +195,16 @@ test "in any window, a turn brings the whole picture onto the screen" {
       tab.click("Take back")
     }
   }
+}
+
+fn is_focus_covered(tab: BrowserTab) -> Bool {
+  tab.bounding_box(css(":focus")).overlaps(tab.bounding_box(css(".buttons")))
+}
+
+test "in a narrow window, the seller that you tab to isn't hidden behind Toss" {
+  set_time_limit(2m)
+  tab = open_night(1)
+  tab.resize(360, 640)
+  while not tab.is_focused(role(:tab, "Noi")) { tab.press("tab") }
+  expect not is_focus_covered(tab)
 }
