@@ -1,6 +1,6 @@
 // These play night 1, and their answers are worked out by hand from the tins in the first test.
 import test_tabs { BrowserTab, css, open_tab, role, wait }
-import ./playing { buy, coins_in, hail, open_night, pick, tin, toss, wait_turns }
+import ./playing { buy, coins_in, hail, open_night, pick, tin, toss, wait_turns, windows }
 
 with test_tabs
 
@@ -207,4 +207,25 @@ test "in a narrow window, the seller that you tab to isn't hidden behind Toss" {
   tab.resize(360, 640)
   while not tab.is_focused(role(:tab, "Noi")) { tab.press("tab") }
   expect not is_focus_covered(tab)
+}
+
+test "in any window, Tab reaches each control of a deal, and none is covered" {
+  set_time_limit(4m)
+  tab = open_night(1)
+  tab.click("Buy limes for 3")
+  for (width, height) in windows[..] + [(1280, 560)] {
+    tab.resize(width, height)
+    tab.click("Diary")
+    tab.click("Close")
+    var reached = 0
+    while not tab.is_focused("What would Grandmother do?") {
+      tab.press("tab")
+      if tab.count(css("aside button:focus")) == 0 { continue }
+      reached += 1
+      expect not is_focus_covered(tab)
+    }
+
+    // There's a seller, eight offers, four coins and Grandmother.
+    expect reached == 14
+  }
 }
