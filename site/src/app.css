@@ -33,6 +33,9 @@ aside {
   outline: none;
 }
 
+/* A control that gets the focus has to be scrolled clear of the buttons that stick to the bottom. */
+aside > :global(:not(.buttons) button) { scroll-margin-bottom: 5rem; }
+
 @media (max-width: 56rem) {
   main { grid-template: "header" "hours" "stage" "tale" "panel" / minmax(0, 1fr); height: auto; }
 
