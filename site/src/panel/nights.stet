@@ -23,7 +23,9 @@ pub view Nights(on.close) {
       </p>
       <label>"Night number" <input inputmode="numeric" value={edit @chosen}/></label>
       if not game.nights_begun.is_empty() {
-        <p class="begun">"Nights that you’ve begun: {game.nights_begun.map(seed => "{seed}").join(", ")}"</p>
+        <p class="begun">
+          "Nights that you’ve begun: {game.nights_begun.map(seed => "{seed}").join(", ")}"
+        </p>
       }
       <Collection/>
       <footer>

@@ -20,7 +20,9 @@ pub fn Progress.record(edit self, night: Seed, take moves: List<Move>) {
   claim @seed == night and @moves_of(night) == old moves
 
   // Playing one night never changes another.
-  claim every other: Seed { other == night or @moves_of(other) == (old self).moves_of(other) }
+  claim every other: Seed {
+    other == night or @moves_of(other) == (old self).moves_of(other)
+  }
 
   if not @moves.is_empty() { @put_aside[@seed] = @moves } else { _ = @put_aside.swap_remove(@seed) }
   _ = @put_aside.swap_remove(night)
