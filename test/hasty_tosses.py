@@ -1,0 +1,98 @@
+#!/usr/bin/env python3
+"""Tosses while the boats are still drifting. A page test never sees them under way, so this drives
+Chromium itself, and stops the animations' clock, as if the player were infinitely quick."""
+import functools, http.server, json, os, shutil, subprocess, sys, tempfile, threading
+
+PLAY = """(async () => {
+  const find = selector => document.querySelector(selector)
+  const pause = () => new Promise(resume => setTimeout(resume, 20))
+  const button = label => [...document.querySelectorAll("button:enabled")]
+    .find(it => it.textContent == label || it.ariaLabel == label)
+
+  // Clicks, and returns at the page's next change, before any coin has had time to land.
+  async function click(label) {
+    while (!button(label)) await pause()
+    await new Promise(resume => {
+      new MutationObserver(resume).observe(find("main"), { subtree: true, childList: true })
+      button(label).click()
+    })
+  }
+
+  function isInsideRing(boat) {
+    const ring = find(".reach").getBoundingClientRect()
+    const float = find(`${boat} .float`).getBoundingClientRect()
+    const across = (2 * (float.x - ring.x) + float.width) / ring.width - 1
+    const down = (2 * (float.y - ring.y) + float.height) / ring.height - 1
+    return Math.hypot(across, down) <= 1
+  }
+
+  const faults = []
+  for (const label of ["Wait", "Wait", "Wait", "Buy limes for 3", "Coin 1: 10", "Toss"]) {
+    await click(label)
+  }
+  if (!find(".in-the-air")) faults.push("no coin was tossed to Noi")
+  if (!isInsideRing(".boat.of-noi")) faults.push("a coin flew to Noi outside the ring")
+
+  return faults
+})()"""
+
+
+def serve_site():
+    handler = functools.partial(http.server.SimpleHTTPRequestHandler, directory=os.environ["SITE"])
+    server = http.server.ThreadingHTTPServer(("127.0.0.1", 0), handler)
+    threading.Thread(target=server.serve_forever, daemon=True).start()
+    return f"http://127.0.0.1:{server.server_port}/"
+
+
+def start_chromium(profile):
+    path = os.environ.get("CHROME") or os.environ.get("CHROME_PATH") or shutil.which("chromium")
+    flags = ["--headless", "--remote-debugging-pipe", "--disable-background-networking"]
+    if os.getuid() == 0:
+        flags.append("--no-sandbox")  # It won't start as root without this.
+
+    # It takes commands on file descriptor 3, and answers on 4.
+    shell = ["sh", "-c", 'exec "$@" 3<&0 4>&1 >/dev/null 2>&1', "sh"]
+    command = [*shell, path, *flags, f"--user-data-dir={profile}"]
+    return subprocess.Popen(command, stdin=subprocess.PIPE, stdout=subprocess.PIPE)
+
+
+def wait_for(browser, is_wanted):
+    text = b""
+    while byte := browser.stdout.read(1):
+        if byte != b"\0":
+            text += byte
+        elif is_wanted(message := json.loads(text)):
+            return message
+        else:
+            text = b""
+    sys.exit("Chromium stopped, or ran out of time")
+
+
+def call(browser, session, method, **params):
+    message = {"id": 1, "method": method, "params": params, **session}
+    browser.stdin.write(json.dumps(message).encode() + b"\0")
+    browser.stdin.flush()
+    return wait_for(browser, lambda reply: "id" in reply)["result"]
+
+
+def play(browser, url):
+    tab = call(browser, {}, "Target.createTarget", url="about:blank")
+    session = call(browser, {}, "Target.attachToTarget", flatten=True, **tab)
+    call(browser, session, "Page.enable")
+    call(browser, session, "Page.navigate", url=url)
+    wait_for(browser, lambda event: event.get("method") == "Page.loadEventFired")
+    call(browser, session, "Animation.setPlaybackRate", playbackRate=0)
+    answer = call(
+        browser, session, "Runtime.evaluate", expression=PLAY, awaitPromise=True, returnByValue=True
+    )
+    call(browser, {}, "Browser.close")
+    return answer.get("exceptionDetails") or answer["result"]["value"]
+
+
+with tempfile.TemporaryDirectory(ignore_cleanup_errors=True) as folder:
+    with start_chromium(folder) as chromium:
+        deadline = threading.Timer(240, chromium.kill)
+        deadline.daemon = True
+        deadline.start()
+        faults = play(chromium, serve_site())
+sys.exit(f"failed: {faults}" if faults else 0)
