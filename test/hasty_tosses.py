@@ -33,6 +33,22 @@ PLAY = """(async () => {
   if (!find(".in-the-air")) faults.push("no coin was tossed to Noi")
   if (!isInsideRing(".boat.of-noi")) faults.push("a coin flew to Noi outside the ring")
 
+  // Whenever a coin is in the air, every boat is on the side of the ring that the rules go by.
+  while (button("Take back")) await click("Take back")
+  let tosses = 0
+  while (!find("dialog")) {
+    await click("Wait")
+    if (!find(".in-the-air")) continue
+    tosses += 1
+    for (const seller of ["noi", "daeng", "heng", "somchai", "mali", "lek"]) {
+      if (isInsideRing(`.boat.of-${seller}`) != !find(`.boat.of-${seller}.range-too_far`)) {
+        faults.push(`${seller} at ${find(".now b").textContent}`)
+      }
+    }
+    await click("Skip")
+  }
+  if (tosses != 11) faults.push(`${tosses} turns had a toss`)
+
   return faults
 })()"""
 
