@@ -17,6 +17,9 @@
 .reach { fill: #ffc8700a; stroke: var(--long); stroke-opacity: 0.75; stroke-dasharray: 10 8; }
 .easy-reach { fill: #5ff0e00f; stroke: var(--easy); stroke-opacity: 0.55; }
 
+/* A toss cuts the drift short, so that coins fly only between boats that are drawn within reach. */
+.tossing :is(.afloat, .reach, .easy-reach) { transition: none; }
+
 .ripple { fill: none; stroke: #bcd4ff; opacity: 0; animation: ripple 2.2s ease-out infinite; }
 
 .daybreak { transition: opacity 1.1s; }

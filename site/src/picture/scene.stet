@@ -9,7 +9,7 @@ import ./scenery { Scenery }
 import ./tosses
 
 pub view Scene(market: Market, flight: Flight?, hailed: Seller, on.hail: Seller) {
-  <div class="scene">
+  <div class="scene" class.tossing={flight is not none}>
     <svg class="canal" viewBox="0 -40 1200 800" role="group" aria-label="The floating market">
       <Scenery/>
       <rect
