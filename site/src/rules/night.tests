@@ -1,4 +1,5 @@
 import ./canal { distance_squared, mooring }
+import ./coins { Coin }
 import ./money { Toss }
 
 expect deal_winnable(spare_seed) is not none
@@ -45,18 +46,33 @@ fn overpays_until_dawn(take market: Market) -> Bool {
   market.outcome() == :dawn and not market.is_change_fixed()
 }
 
+fn numbers_dealt(dusk: Market) -> List<Int> {
+  setting = dusk.setting
+  tins = Seller.all.map(seller => dusk.tin(seller)) + [dusk.purse()]
+  tins.flat_map(tin => Coin.all.map(coin => Int(tin.count(coin))))
+    + setting.prices.map(price => Int(price))
+    + setting.rains.map(rain => Int(rain))
+    + setting.places
+    + [if setting.is_mirrored { 1 } else { 0 }]
+}
+
 test "all 9,999 seeds deal a night of their own, which starts as the story says and can be won" {
   set_time_limit(9m)
-  var dusks = Set<Market>()
+  var dusks = Set<Market>(), fingerprint = 0
   for seed in 1..=last_seed {
     night = deal_winnable(seed) else panic("seed {seed} needs the spare night")
     expect starts_three_boats_away(night.dusk)
     expect ends_with_the_coin_as_change(night)
     expect overpays_until_dawn(night.dusk)
     dusks.add(night.dusk)
+    for number in numbers_dealt(night.dusk) { fingerprint = fingerprint *% 31 +% number }
   }
 
   expect dusks.size == 9999
+
+  // Links and saved turns name a night only by its seed, so a seed has to go on dealing the same
+  // one. A change to the rules or to the search can alter which deal is accepted.
+  expect fingerprint == -6372255967744312639
 }
 
 test "a seed always deals the same night, and the next seed another" {
