@@ -1,5 +1,9 @@
+import json
 import test_tabs { BrowserTab, css }
 import ./playing { buy, open_night, toss, wait_turns }
+import ./rules/night { Night }
+import ./rules/progress { Progress }
+import ./rules/samples { careless_night }
 
 with test_tabs
 
@@ -41,4 +45,15 @@ test "she says so when it's too late, until you take turns back" {
   expect tab.has_text(css(".advice"), "I can’t see a way")
   tab.click("Take back")
   expect tab.count(css(".advice")) == 0
+}
+
+test "she sees a win on the last turn that takes two coins to pay for" {
+  tab = open_night(116)
+  moves = careless_night(Night.from_seed(116).dusk, 116)
+  tab.store(:local, "progress", json.encode(Progress { seed: 116, moves: moves[..17] }))
+  tab.click(question)
+  expect tab.texts(css(".advice")) == ["“This, child. It could be home in 1 turn.”"]
+  expect tab.count(css(".purse [aria-pressed=true]")) == 2
+  toss(tab, "Toss")
+  expect tab.texts(css("dialog h2")) == ["Correct Change"]
 }
