@@ -39,7 +39,7 @@ fn deal_winnable(seed: Int) -> Night? {
   for _ in 0..deals_to_try {
     dusk = Market(deal_setting(edit rng), deal_money(edit rng))
     if not lasts_until_dawn(dusk) { continue }
-    plan = search.find_win(dusk) else continue
+    plan = search.look_for_win(dusk, :quick) else continue
     if is_good_puzzle(plan) and wins(dusk, plan) { return Night { dusk, plan } }
   }
 

@@ -6,7 +6,13 @@ import ./coins { Coin, Coins }
 import ./market { Market, Move }
 import ./terms
 
-const beam_width = 24
+// A quick search tries only the likeliest payments. A thorough one tries every move, and drops no
+// line until it has looked three turns ahead.
+pub type Care = quick | thorough
+
+// These are how many lines each keeps from one turn to the next.
+const quick_width = 24
+const thorough_width = 200
 
 data Line { market: Market, moves: List<Move>, effort: Int }
 
@@ -37,11 +43,15 @@ pub fn wins(dusk: Market, moves: [Move]) -> Bool {
 }
 
 pub fn find_win(start: Market) -> List<Move>? {
+  if look_for_win(start, :quick) is some(plan) { plan } else { look_for_win(start, :thorough) }
+}
+
+pub fn look_for_win(start: Market, care: Care) -> List<Move>? {
   var lines: List<Line> = [Line { market: start, moves: [], effort: 0 }]
   while not lines.is_empty() {
     var next = List<Line>()
     for line in lines {
-      for move in likely_moves(line.market) {
+      for move in moves_to_try(line.market, care) {
         var market = copy line.market
         _ = market.play(move) catch _ { continue }
         if market.outcome() == :won { return without_detours(start, line.moves + [move]) }
@@ -50,7 +60,8 @@ pub fn find_win(start: Market) -> List<Move>? {
       }
     }
 
-    lines = most_promising(next)
+    next.sort_by(line => (line.effort, line.moves.count(move => move != :wait)))
+    lines = if care == :quick { most_varied(next) } else { distinct(next) }
   }
 
   none
@@ -72,13 +83,24 @@ fn without_detours(start: Market, take moves: List<Move>) -> List<Move> {
 }
 
 // Lines that leave you and the holder with the same coins count as one, to keep the beam varied.
-fn most_promising(take lines: List<Line>) -> List<Line> {
-  lines.sort_by(line => (line.effort, line.moves.count(move => move != :wait)))
+fn most_varied(take lines: List<Line>) -> List<Line> {
   var seen = Set<(Coins, Coins)>(), kept = List<Line>()
   for line in take lines {
     position = (line.market.purse(), holders_tin(line.market))
-    if seen.has(position) or kept.size == beam_width { continue }
+    if seen.has(position) or kept.size == quick_width { continue }
     seen.add(position)
+    kept.push(line)
+  }
+
+  kept
+}
+
+fn distinct(take lines: List<Line>) -> List<Line> {
+  var seen = Set<Market>(), kept = List<Line>()
+  for line in take lines {
+    if kept.size == thorough_width and line.moves.size >= 3 { break }
+    if seen.has(line.market) { continue }
+    seen.add(line.market)
     kept.push(line)
   }
 
@@ -97,39 +119,64 @@ fn effort_left(market: Market) -> Int {
   12 * tin.twos + tin.ones - 4 * large_coins - 2 * goods - purse.value() / 5
 }
 
-fn likely_moves(market: Market) -> List<Move> {
+fn moves_to_try(market: Market, care: Care) -> List<Move> {
   var moves: List<Move> = [:wait]
   for seller in Seller.all {
-    if market.range_to(seller) != :too_far { moves += deals_with(seller, market) }
+    if market.range_to(seller) != :too_far { moves += deals_with(seller, market, care) }
   }
 
   moves
 }
 
-fn deals_with(seller: Seller, market: Market) -> List<Move> {
+fn deals_with(seller: Seller, market: Market, care: Care) -> List<Move> {
   var moves = List<Move>()
   for good in Good.all {
     if good.buyer == seller and market.in_basket(good) > 0 { moves.push(:sell(good)) }
     if good.seller != seller { continue }
-    for paid in likely_payments(market.purse(), market.setting.price(good)) {
+    for paid in payments(market.purse(), market.setting.price(good), care) {
       moves.push(:buy(good, paid))
     }
   }
 
   for large in Coin.all {
     if not terms.is_breakable(large) or not market.tin(seller).has(large) { continue }
-    small = small_change(market.purse(), large) else continue
-    moves.push(:break_coin(seller, large, small))
+    for small in swaps(market.purse(), large, care) {
+      moves.push(:break_coin(seller, large, small))
+    }
   }
 
   moves
 }
 
-// The exact price, or any one coin that's worth more.
-fn likely_payments(purse: Coins, price: Int) -> List<Coins> {
-  var payments = Coin.all.filter(coin => purse.has(coin) and coin.value > price).map(Coins.just)
-  if fewest(purse, price) is some(exact) { payments.push(exact) }
-  payments
+// The likeliest are the exact price, and any one coin that's worth more.
+fn payments(purse: Coins, price: Int, care: Care) -> List<Coins> {
+  if care == :thorough { return handfuls_covering(price, purse) }
+  var likely = Coin.all.filter(coin => purse.has(coin) and coin.value > price).map(Coins.just)
+  if fewest(purse, price) is some(exact) { likely.push(exact) }
+  likely
+}
+
+fn swaps(purse: Coins, large: Coin, care: Care) -> List<Coins> {
+  if care == :thorough {
+    return handfuls_covering(large.value, purse).filter(small => small.value() == large.value)
+  }
+
+  if small_change(purse, large) is some(small) { [small] } else { [] }
+}
+
+// Every handful that's worth at least `amount` with no coin to spare. The largest coins go in
+// first, and none is added once there's enough.
+fn handfuls_covering(amount: Int, purse: Coins) -> List<Coins> {
+  var handfuls: List<Coins> = [Coins {}]
+  for coin in reverse Coin.all {
+    var growing = copy handfuls
+    for _ in 0..purse.count(coin) {
+      growing = growing.filter(it => it.value() < amount).map(it => it.plus(Coins.just(coin)))
+      handfuls += growing
+    }
+  }
+
+  handfuls.filter(handful => handful.value() >= amount)
 }
 
 // The fewest of your smaller coins that are worth the same as `large`.
