@@ -1,8 +1,6 @@
-import json
 import test_tabs { BrowserTab, css }
-import ./playing { buy, open_night, toss, wait_turns }
+import ./playing { buy, open_night, skip_ahead, toss, wait_turns }
 import ./rules/night { Night }
-import ./rules/progress { Progress }
 import ./rules/samples { careless_night }
 
 with test_tabs
@@ -50,7 +48,7 @@ test "she says so when it's too late, until you take turns back" {
 test "she sees a win on the last turn that takes two coins to pay for" {
   tab = open_night(116)
   moves = careless_night(Night.from_seed(116).dusk, 116)
-  tab.store(:local, "progress", json.encode(Progress { seed: 116, moves: moves[..17] }))
+  skip_ahead(tab, 116, moves[..17])
   tab.click(question)
   expect tab.texts(css(".advice")) == ["“This, child. It could be home in 1 turn.”"]
   expect tab.count(css(".purse [aria-pressed=true]")) == 2

@@ -1,8 +1,11 @@
 // Steps and readings that the page tests share.
+import json
 import test_tabs { BrowserTab, css, open_tab, role, wait }
 import ./rules/cast { Seller }
 import ./rules/coins { Coins }
 import ./rules/market { Move }
+import ./rules/night { Seed }
+import ./rules/progress { Progress }
 
 // A laptop, a phone either way up, a tall narrow window and a very wide one.
 pub const windows = [(1280, 800), (320, 640), (740, 360), (900, 1400), (2560, 700)]
@@ -12,6 +15,11 @@ pub fn open_night(seed: Int) -> BrowserTab {
   tab = open_tab("/?night={seed}")
   tab.click("Turn sound off")
   tab
+}
+
+// The page takes these for turns that were played in another tab.
+pub fn skip_ahead(tab: BrowserTab, seed: Seed, moves: [Move]) {
+  tab.store(:local, "progress", json.encode(Progress { seed, moves }))
 }
 
 pub table short_name(seller: Seller) -> Str {
@@ -63,7 +71,13 @@ pub fn tin(tab: BrowserTab, owner: Str) -> Text { coins_in(tab, ".scene .of-{own
 
 // Makes any move with the page's own controls, and leaves its coins in the air.
 pub fn begin_move(tab: BrowserTab, move: Move) {
-  seller = move.hailed() else return tab.click("Wait")
+  prepare_move(tab, move)
+  tab.click(if move == :wait { "Wait" } else { css(".buttons .primary") })
+}
+
+// Does all but press the button that plays the move.
+pub fn prepare_move(tab: BrowserTab, move: Move) {
+  seller = move.hailed() else return
   hail(tab, short_name(seller))
   match move {
     :buy(good, _) => tab.click(css("[aria-label^='Buy {good.noun} ']"))
@@ -75,7 +89,6 @@ pub fn begin_move(tab: BrowserTab, move: Move) {
   }
 
   if move is :buy(_, hand) | :break_coin(_, _, hand) { pick_just(tab, hand) }
-  tab.click(css(".buttons .primary"))
 }
 
 fn pick_just(tab: BrowserTab, hand: Coins) {

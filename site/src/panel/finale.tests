@@ -1,5 +1,9 @@
 import test_tabs { BrowserTab, css }
-import ../playing { buy, deal, hail, open_night, pick, tin, toss, wait_turns }
+import ../playing {
+  buy, deal, hail, open_night, pick, prepare_move, skip_ahead, tin, toss, wait_turns,
+}
+import ../rules/night { Night }
+import ../rules/samples { careless_night }
 
 with test_tabs
 
@@ -47,4 +51,17 @@ test "fixing his change does no harm once he has the lantern" {
   deal(tab, "Somchai", "Sell a lantern for 10", "Sell")
   wait_turns(tab, 8)
   expect endings_shown(tab) == ["In Circulation", "One Rope"]
+}
+
+// He overpays for his next candle with two of them, which gives Mali change for the one after.
+test "you're warned before you toss Somchai 2s that will fix his change only later" {
+  tab = open_night(18)
+  moves = careless_night(Night.from_seed(18).dusk, 188)
+  skip_ahead(tab, 18, moves[..6])
+  prepare_move(tab, moves[6])
+  was_warned = tab.is_visible("This would fix Somchai’s change.")
+  toss(tab, "Toss")
+  wait_turns(tab, 11)
+  expect endings_shown(tab) == ["In Circulation", "Even"]
+  expect was_warned
 }
