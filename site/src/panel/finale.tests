@@ -65,3 +65,34 @@ test "you're warned before you toss Somchai 2s that will fix his change only lat
   expect endings_shown(tab) == ["In Circulation", "Even"]
   expect was_warned
 }
+
+fn ends_with_change_fixed(take market: Market) -> Bool {
+  while market.outcome() is none { _ = market.play(:wait) }
+  endings_of(market).any(ending => ending is :even | :one_rope)
+}
+
+test "the warning is on just the moves that would change how the courtship ends" {
+  set_time_limit(4m)
+  seed: Seed = each(18, 36)
+  (tab, dusk) = (open_night(seed), Night.from_seed(seed).dusk)
+  var warnings = 0
+  for whim in seed * 10..seed * 10 + 20 {
+    var market = copy dusk
+    moves = careless_night(dusk, whim)
+    for time, move in moves {
+      before = copy market
+      _ = market.play(move)
+      spoils_it = ends_with_change_fixed(market) and not ends_with_change_fixed(before)
+
+      // Most turns have nothing to do with his change, and the page is too slow to try them all.
+      if not spoils_it and market.is_change_fixed() == before.is_change_fixed() { continue }
+      skip_ahead(tab, seed, moves[..time])
+      prepare_move(tab, move)
+      expect tab.is_visible("This would fix Somchai’s change.") == spoils_it
+      if spoils_it { warnings += 1 }
+      skip_ahead(tab, seed, moves[..time + 1])
+    }
+  }
+
+  expect warnings >= 3
+}
