@@ -74,7 +74,7 @@ pub view Forecast() {
         if after.holder() is some(holder) and holder != game.market.holder() {
           <p class="omen">"The coin is about to pass to {holder.title}."</p>
         }
-        if after.is_change_fixed() and not game.market.is_change_fixed() {
+        if after.left_alone().is_change_fixed() and not game.market.left_alone().is_change_fixed() {
           <p class="omen">"This would fix Somchai’s change."</p>
         }
         if turn.aside is some(aside) {

@@ -258,6 +258,16 @@ pub fn Market.is_change_fixed(self) -> Bool {
   @are_candles_settled or @agree_errand(:courtship).0 == :settled
 }
 
+// How the night would end, if you did nothing more.
+pub fn Market.left_alone(self) -> Market {
+  var market = copy self
+  while market.outcome() is none {
+    _ = market.play(:wait) catch _ { panic("a wait was refused") }
+  }
+
+  market
+}
+
 // Every toss in the game is made here.
 fn Market.settle(edit self, deal: Deal) -> Exchange {
   proved require is_in_reach(self, deal.payer, deal.payee)

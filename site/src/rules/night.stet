@@ -47,14 +47,7 @@ fn deal_winnable(seed: Int) -> Night? {
 }
 
 // The sellers mustn't sink the coin all by themselves.
-fn lasts_until_dawn(dusk: Market) -> Bool {
-  var market = copy dusk
-  while market.outcome() is none {
-    _ = market.play(:wait) catch _ { return false }
-  }
-
-  market.outcome() == :dawn
-}
+fn lasts_until_dawn(dusk: Market) -> Bool { dusk.left_alone().outcome() == :dawn }
 
 // A good night takes some scheming, and leaves time over for mistakes and gossip.
 fn is_good_puzzle(plan: [Move]) -> Bool {
