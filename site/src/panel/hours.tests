@@ -1,5 +1,5 @@
 import test_tabs { BrowserTab, css }
-import ../playing { open_night, toss, wait_turns }
+import ../playing { buy, deal, open_night, toss, wait_turns }
 
 with test_tabs
 
@@ -46,4 +46,14 @@ test "all that a mouse finds by hovering can be found with the keyboard" {
     expect tab.attribute(css("{tips}:nth-child({n})"), "data-tip") is some(tip)
       and found.contains(tip)
   }
+}
+
+test "once Somchai has paid just the price, he isn't due again" {
+  tab = open_night(1)
+  buy(tab, "Lek", "a coffee for 3", [1])
+  wait_turns(tab, 8)
+  deal(tab, "Somchai", "Break a 5", "Toss")
+  expect tab.count(css(".hours li:not(.past) .of-somchai")) == 2
+  wait_turns(tab, 1)
+  expect tab.count(css(".hours li:not(.past) .of-somchai")) == 0
 }
