@@ -1,5 +1,7 @@
 import test_tabs { BrowserTab, css }
-import ../playing { buy, deal, open_night, toss, wait_turns }
+import ../playing { buy, deal, open_night, skip_ahead, toss, wait_turns }
+import ../rules/night { Night }
+import ../rules/samples { careless_night }
 
 with test_tabs
 
@@ -56,4 +58,21 @@ test "once Somchai has paid just the price, he isn't due again" {
   expect tab.count(css(".hours li:not(.past) .of-somchai")) == 2
   wait_turns(tab, 1)
   expect tab.count(css(".hours li:not(.past) .of-somchai")) == 0
+}
+
+test "an errand is shown just when its buyer calls, unless he has run out of money" {
+  set_time_limit(2m)
+  (tab, dusk) = (open_night(18), Night.from_seed(18).dusk)
+  for whim in 186..190 {
+    var market = copy dusk
+    moves = careless_night(dusk, whim)
+    for time, move in moves {
+      skip_ahead(tab, 18, moves[..time])
+      aside = market.play(move).aside else continue
+      buyer = aside.errand.buyer
+      if market.tin(buyer).plain().value() < dusk.setting.price(aside.errand.good) { continue }
+      is_shown = tab.count(css(".hours .current .of-{buyer.name}")) == 1
+      expect is_shown == (aside.result != :stayed_away)
+    }
+  }
 }
