@@ -2,7 +2,7 @@
 import icons { Icon }
 import widgets/dialog
 import ../rules/canal { Rain, Range }
-import ../rules/errands { errand_at }
+import ../rules/errands { Errand, errand_at }
 import ../rules/market { Market }
 import ../rules/setting { Time, turns_in_night }
 import ../words/phrases { clock }
@@ -47,9 +47,16 @@ fn range_to_coin(market: Market, time: Time) -> Range? {
   market.setting.range(:you, :seller(try market.holder()), time)
 }
 
+fn errand_due(market: Market, time: Time) -> Errand? {
+  errand = try errand_at(time)
+  has_given_up = errand == :courtship and market.are_candles_settled and time >= market.time
+  if has_given_up { none } else { errand }
+}
+
 fn summary(market: Market, time: Time) -> Text {
   rain = market.setting.rains[time]
-  due = errand_at(time).map(errand => " {errand.buyer.title} is due to buy {errand.good.noun}.")
+  due = errand_due(market, time)
+      .map(errand => " {errand.buyer.title} is due to buy {errand.good.noun}.")
     else ""
   "{clock(time)}. {rain.title}.{nearness(range_to_coin(market, time))}{due}"
 }
@@ -67,7 +74,9 @@ view Hour(market: Market, time: Time) {
     <Weather rain={market.setting.rains[time]}/>
     <span class="marks">
       if range is some(:easy | :long) { <span class="ring"></span> }
-      if errand_at(time) is some(errand) { <span class="errand of-{errand.buyer.name}"></span> }
+      if errand_due(market, time) is some(errand) {
+        <span class="errand of-{errand.buyer.name}"></span>
+      }
     </span>
   </li>
 }
