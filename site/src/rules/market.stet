@@ -82,6 +82,8 @@ pub fn Market.holder(self) -> Seller? { Seller.all.first_where(seller => @tin(se
 // This is none while the night goes on.
 pub fn Market.outcome(self) -> Outcome? {
   claim (result == some(:won)) == (@purse().holed > 0)
+  claim (result == some(:sunk))
+    == (@purse().holed == 0 and any sunk in @money.bed { sunk.coin == :holed })
   claim (result is none) == is_open(self)
 
   if @purse().has(:holed) { return :won }

@@ -28,15 +28,25 @@ pub spec fn replayed(start: Market, moves: [Move]) -> Market? {
   after(try replayed(start, moves[..moves.size - 1]), last)
 }
 
+proof fn stays_refused(start: Market, moves: [Move], played: Int) {
+  require 0 <= played <= moves.size and replayed(start, moves[..played]) is none
+  claim replayed(start, moves) is none
+
+  if played < moves.size { stays_refused(start, moves[..moves.size - 1], played) }
+}
+
 // Whether every one of the moves is allowed, and they leave the coin with the hole in your purse.
 pub fn wins(dusk: Market, moves: [Move]) -> Bool {
-  claim if result { replayed(dusk, moves) is some(end) and end.outcome() == :won }
+  claim result == (replayed(dusk, moves) is some(end) and end.outcome() == :won)
 
   var market = copy dusk
   for played, move in moves {
     invariant replayed(dusk, moves[..played]) is some(expected) and identical(expected, market)
 
-    market = after(market, move) else return false
+    market = after(market, move) else {
+      proof stays_refused(dusk, moves, played + 1)
+      return false
+    }
   }
 
   market.purse().has(:holed)
