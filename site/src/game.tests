@@ -1,7 +1,8 @@
 import json
 import random
 import test_tabs { css, open_tab, role }
-import ./playing { buy, open_night, tin, wait_turns }
+import ./playing { buy, open_night, skip_ahead, tin, wait_turns }
+import ./rules/coins { Coins }
 import ./words/phrases { clock }
 
 with test_tabs
@@ -160,4 +161,12 @@ test "a night can be played where nothing can be saved" {
   tab.show()
   expect tab.is_visible("10:30 pm")
   expect tab.has_text(role(:alert), "couldn't be saved")
+}
+
+test "a saved handful that's too large to add up is refused, and doesn't stop the page" {
+  tab = open_night(1)
+  hoard = Coins { twos: Int.max_value(), twenties: Int.max_value() }
+  skip_ahead(tab, 1, [:wait, each(Move.buy(:coffee, hoard), Move.break_coin(:lek, :five, hoard))])
+  tab.reload()
+  expect tab.is_visible("9:30 pm") and tin(tab, "you") == "10 2 1 1"
 }

@@ -97,6 +97,11 @@ fn expect_all_in_sight(tab: BrowserTab, night: Night) {
   for (width, height) in windows {
     tab.resize(width, height)
     expect coins_in_sight(tab) == night.dusk.money.at_dusk.size()
+
+    // A full tin may cover a float on the far side, but never one that you could toss to.
+    tins = tab.bounding_boxes(css(".scene .tin rect"))
+    floats = tab.bounding_boxes(css(".boat:not(.range-too_far) .float"))
+    expect not floats.is_empty() and not floats.any(float => tins.any(tin => tin.overlaps(float)))
   }
 }
 

@@ -1,5 +1,7 @@
 import ../rules/coins { Coins }
-import ../rules/samples { sample_market, wait_until }
+import ../rules/market { Move }
+import ../rules/night { Night }
+import ../rules/samples { careless_night, sample_market, wait_until }
 
 const ten = Coins { tens: 1 }
 
@@ -26,4 +28,28 @@ test "the canal keeps a coin that sinks" {
   wait_until(edit market, 2)
   _ = market.play(:buy(:limes, Coins { twenties: 1 }))
   expect endings_of(market) == [:canal_keeps_it, :still_owing]
+}
+
+// Careless play hardly ever sinks the coin, so a search found this.
+const sinking: List<Move> = [
+  :wait,
+  :buy(:coffee, Coins { fives: 1 }),
+  :buy(:limes, ten),
+  :sell(:coffee),
+  :sell(:limes),
+  :break_coin(:daeng, :ten, Coins { twos: 5 }),
+  :break_coin(:noi, :twenty, Coins { tens: 1, fives: 2 }),
+  :buy(:limes, Coins { twenties: 1 }),
+]
+
+test "all nine endings can be reached on a night that's really dealt" {
+  dusk = Night.from_seed(3).dusk
+  var reached = Set<Ending>()
+  for moves in List.filled_by(300, whim => careless_night(dusk, whim)) + [sinking] {
+    var market = copy dusk
+    for move in moves { _ = market.play(move) }
+    for ending in endings_of(market) { reached.add(ending) }
+  }
+
+  expect reached.size == 9
 }
