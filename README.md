@@ -4,16 +4,22 @@ You spent your grandmother's lucky coin on limes, and have one rainy night in a 
 
 The page is HTML and SVG, written in Stet. Stet's pages are experimental, and this one has been tried only in Chromium.
 
-    stet run --watch    # serves the page, and prints its address
-    stet test           # runs the tests, some of them in Chromium, in a few minutes
-    stet prove          # proves the claims
-    stet release        # writes the site to site/dist
+    stet run --watch       # serves the page, and prints its address
+    stet test --scripts    # runs the tests, with Chromium and Python, in a few minutes
+    stet prove             # proves the claims
+    stet release           # writes the site to site/dist
+
+## Questions for the owner
+
+- **Should the sellers' reach be drawn?** They toss to each other over the same distances as you do, but only your rings are shown, so their coins often fly outside them. A ring could appear round the buyer during an errand.
+- **Should their errands use up stock?** "3 left" counts only what's for you, so Noi can tell you that she has no limes left, and then sell some to Daeng. Counting errands would change every night. Saying "to spare" in place of "left" would change none.
+- **May a full tin cover the boat behind it?** From 15 coins on, it can hide the name and the float of a boat on the far side, where none is ever within reach. The alternative is smaller coins.
 
 ## Playing
 
 Click a boat or a face to hail it. Choose something to buy, sell, break or ask, pick coins from your purse, and read what will come back before you toss. The lucky coin counts as a 2, and its holder gives her plain 2s first, so you have to draw those out. Press the clock to read the rain and the errands, hour by hour.
 
-Any turn can be taken back, and Grandmother will suggest a move if you ask. Before she gives up she tries every move for three turns, and then only the likeliest lines, so she may miss a win that's further off. The browser keeps the endings that you've found, and your turns in every night that you've played, which all of its tabs share. A link such as `?night=42` deals the same night for anyone.
+Any turn can be taken back, with no redo, and Grandmother will suggest a move if you ask. Before she gives up she tries every move for three turns, and then only the likeliest lines, so she may miss a win that's further off. The browser keeps the endings that you've found, and your turns in every night that you've played, which all of its tabs share. A link such as `?night=42` deals the same night for anyone.
 
 ## The rules, and how they're kept
 
@@ -37,13 +43,13 @@ The page changes the market only through `Market.play`, and what's proved of a t
 - sell what's in your basket, if some handful of the buyer's plain coins makes the offer
 - break a seller's 5, 10 or 20, with any smaller coins of yours that come to the same
 
-That the rings on the screen are that reach is tested, by measuring all six boats in Chromium through two nights. Those have a boat at every place in every rain, and the window goes through five sizes.
+That the rings on the screen are that reach is tested, by measuring all six boats in Chromium through two nights. Those have a boat at every place in every rain, and the window goes through five sizes. After a turn, the picture takes a second to drift to its new places. A toss cuts that short, which test/hasty_tosses.py measures.
 
-**Every night can be won.** This is checked each time that a night is dealt: a search proposes a plan, and the night is used only if replaying that plan wins. So it's proved that any night that's dealt starts with the one lucky coin in Noi's tin, and has a plan whose moves are all allowed and bring it home. That the dealing finds such a night is tested, for all 9,999 seeds, along with the coin's being three boats away. If 60 deals all failed, a seed would get a spare night, and none does. That test runs the rules as native code. To run it on the page's JavaScript, which takes some three minutes, use `stet test site/src/rules/night.tests --js`.
+**Every night can be won.** This is checked each time that a night is dealt: a search proposes a plan, and the night is used only if replaying that plan wins. So it's proved that any night that's dealt starts with the one lucky coin in Noi's tin, and has a plan whose moves are all allowed and bring it home. That the dealing finds such a night is tested, for all 9,999 seeds, along with the coin's being three boats away. If 60 deals all failed, a seed would get a spare night, and none does. That test also fails if any seed's night changes, since links and saves rely on it. It runs the rules as native code. To run it on the page's JavaScript, which takes some three minutes, use `stet test site/src/rules/night.tests --js`.
 
 **Where the proofs stop.** They cover calls that return, so they don't rule out a panic, though every deal is proved to toss only coins that its tins have. They say nothing of handfuls so large that their worth overflows. The claims share with the code the tables of prices, goods and rain, where the boats are, how distance is measured, where a coin sinks, and which errand is due, so those are only tested.
 
-The rest is only tested too: the stories and endings, Grandmother's advice, saving, and the controls. No test checks how the animation looks or how the coins sound.
+It's proved that recording one night's turns leaves the other nights' alone. Keeping them in the browser is only tested, and so are the stories and endings, Grandmother's advice, and the controls. No test checks how the animation looks or how the coins sound.
 
 ## The code
 
