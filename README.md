@@ -9,12 +9,6 @@ The page is HTML and SVG, written in Stet. Stet's pages are experimental, and th
     stet prove             # proves the claims
     stet release           # writes the site to site/dist
 
-## Questions for the owner
-
-- **Should the sellers' reach be drawn?** They toss to each other over the same distances as you do, but only your rings are shown, so their coins often fly outside them. A ring could appear round the buyer during an errand.
-- **Should their errands use up stock?** "3 left" counts only what's for you, so Noi can tell you that she has no limes left, and then sell some to Daeng. Counting errands would change every night. Saying "to spare" in place of "left" would change none.
-- **May a full tin cover the boat behind it?** From 15 coins on, it can hide the name and the float of a boat on the far side, where none is ever within reach. The alternative is smaller coins.
-
 ## Playing
 
 Click a boat or a face to hail it. Choose something to buy, sell, break or ask, pick coins from your purse, and read what will come back before you toss. The lucky coin counts as a 2, and its holder gives her plain 2s first, so you have to draw those out. Press the clock to read the rain and the errands, hour by hour.
@@ -29,11 +23,15 @@ The page changes the market only through `Market.play`, and what's proved of a t
 
 **Every coin can be seen.** This is only tested. Chromium measures that no coin at rest is cut off, or under another coin, a tin or a button, in five sizes of window. That's done for a bed with sunken coins, and for each turn of two nights that fill a tin with 35 and 26 coins. A tin of more than 35 is drawn smaller, which no page test reaches. A night is proved to have at most 54 coins, and the bed is tested to have room for them all.
 
+Keeping the coins large has a limit: from 15 coins on, a tin may cover the name and the float of a boat that's out of your reach. The same tests measure that it covers no float within your reach.
+
 **What falls short stays on the bed.** It's proved that a toss loses a coin exactly when it's beyond the easy reach and has three or more, that the coin is its smallest, and that no turn removes or moves a sunken coin. A coin that's thrown counts as paid, so it's proved that your purse changes by just the price or the offer, less what falls short on its way to you. If the lucky coin sinks, the night is lost.
 
 **Change is given in the fewest coins.** It's proved that any change, to you or to another seller, is exact, and that no other handful from that tin has fewer coins. What you're paid for a sale is the fewest that leave out the lucky coin. Every refusal is proved to be true, so you're told that a seller can't count something out only if no such handful would do. Putting a refusal into words is only tested.
 
 **Only Somchai overpays.** It's proved that the errand that's due is run exactly when the night goes on, the buyer is within reach and has the money, and, for Somchai, he hasn't yet paid just a candle's price. The buyer pays by habit: Daeng with her largest coin if that's enough, and otherwise as near to the price as can be. Only if no handful makes the change does Somchai let Mali keep it, or anyone else go without.
+
+**Errands don't use up stock.** A stall counts only what its seller has to spare for you, from "3 to spare" down to "0 to spare". After that she "has no more to spare", and still sells to the other boats.
 
 **The lucky coin leaves a tin only as correct change.** This is proved, both for your moves and for the sellers' errands, and so is that only a purchase brings it home.
 
@@ -44,6 +42,8 @@ The page changes the market only through `Market.play`, and what's proved of a t
 - break a seller's 5, 10 or 20, with any smaller coins of yours that come to the same
 
 That the rings on the screen are that reach is tested, by measuring all six boats in Chromium through two nights. Those have a boat at every place in every rain, and the window goes through five sizes. After a turn, the picture takes a second to drift to its new places. A toss cuts that short, which test/hasty_tosses.py measures.
+
+**The sellers' reach is shown too.** While an errand's coins are in the air, both ways, the buyer has a dashed ring and a solid ring in her color, and yours fade. Hers are the same size as yours and mean the same. They never cover a coin or catch a click, and they go when the last coin lands or the toss is cut short. Wherever the strip or Hour by hour says that an errand is due, it adds whether that's by an easy toss, by a long toss or out of reach.
 
 **Every night can be won.** This is checked each time that a night is dealt: a search proposes a plan, and the night is used only if replaying that plan wins. So it's proved that any night that's dealt starts with the one lucky coin in Noi's tin, and has a plan whose moves are all allowed and bring it home. That the dealing finds such a night is tested, for all 9,999 seeds, along with the coin's being three boats away. If 60 deals all failed, a seed would get a spare night, and none does. That test also fails if any seed's night changes, since links and saves rely on it. It runs the rules as native code. To run it on the page's JavaScript, which takes some three minutes, use `stet test site/src/rules/night.tests --js`.
 
