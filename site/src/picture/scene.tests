@@ -1,6 +1,7 @@
 // These play whole nights on the page, and compare the picture with the proved rules.
-import test_tabs { BrowserTab, css, wait }
-import ../playing { begin_move, coins_in, hail, open_night, short_name, tin, windows }
+import test_tabs { BoundingBox, BrowserTab, css, wait }
+import ../playing { begin_move, coins_in, hail, open_night, short_name, tin, wait_turns, windows }
+import ../rules/canal { Range }
 import ../rules/coins { Coin }
 import ../rules/night { Night, Seed }
 import ../rules/samples { careless_night }
@@ -42,15 +43,33 @@ test "the picture always has every kind of coin in full, and each lands where th
   }
 }
 
-// This goes by where the browser has laid things out, and uses none of the game's own numbers.
+fn middle(box: BoundingBox) -> (F64, F64) { (box.x + box.width / 2.0, box.y + box.height / 2.0) }
+
+// Whether the middle of `box` is inside the ellipse that fills `oval`.
+fn is_inside(box: BoundingBox, oval: BoundingBox) -> Bool {
+  across = 2.0 * (middle(box).0 - middle(oval).0) / oval.width
+  down = 2.0 * (middle(box).1 - middle(oval).1) / oval.height
+  across * across + down * down <= 1.0
+}
+
+// Your boat has no float, so its hull stands in.
+fn float_of(tab: BrowserTab, boat: Boat) -> BoundingBox {
+  :seller(seller) = boat else return tab.bounding_box(css(".of-you .hull"))
+  tab.bounding_box(css(".boat.of-{seller.name} .float"))
+}
+
+// These go by where the browser has laid things out, and use none of the game's own numbers.
 fn drawn_within(tab: BrowserTab, ring_class: Str) -> List<Seller> {
   ring = tab.bounding_box(css(ring_class))
-  Seller.all.filter(seller => {
-    float = tab.bounding_box(css(".boat.of-{seller.name} .float"))
-    across = (2.0 * (float.x - ring.x) + float.width) / ring.width - 1.0
-    down = (2.0 * (float.y - ring.y) + float.height) / ring.height - 1.0
-    across * across + down * down <= 1.0
-  })
+  Seller.all.filter(seller => is_inside(float_of(tab, :seller(seller)), ring))
+}
+
+// This is none unless there's a pair of rings round `ringed`.
+fn range_drawn(tab: BrowserTab, ringed: Boat, other: Seller) -> Range? {
+  (center, float) = (float_of(tab, ringed), float_of(tab, :seller(other)))
+  dashed = try tab.bounding_boxes(css(".reach")).first_where(ring => is_inside(ring, center))
+  solid = try tab.bounding_boxes(css(".easy-reach")).first_where(ring => is_inside(ring, center))
+  if is_inside(float, solid) { :easy } else if is_inside(float, dashed) { :long } else { :too_far }
 }
 
 const measured_nights: [Seed; 2] = [1, 5]
@@ -89,4 +108,28 @@ test "all night, as the window changes, a boat answers exactly when it's drawn i
     expect drawn_within(tab, ".easy-reach") == easy
     tab.click("Wait")
   }
+}
+
+test "Daeng's rings show a long toss to Noi, both ways, until the 2 has sunk" {
+  set_time_limit(2m)
+  tab = open_night(8)
+  wait_turns(tab, 1)
+  tab.click("Wait")
+  for (pause, coins) in [(0s, "20"), (1100ms, "10 5 2"), (1800ms, "10 5 2")] {
+    wait(pause)
+    expect coins_in(tab, ".in-the-air") == coins
+    expect range_drawn(tab, :seller(:daeng), :noi) == :long
+  }
+
+  wait(200ms)
+  expect coins_in(tab, ".bed") == "2" and tab.count(css(".reach, .easy-reach")) == 2
+  expect range_drawn(tab, :you, :noi) == :too_far
+}
+
+test "Somchai's rings show an easy toss to Mali, who is outside yours" {
+  set_time_limit(2m)
+  tab = open_night(1)
+  tab.click("Wait")
+  expect coins_in(tab, ".in-the-air") == "5" and range_drawn(tab, :you, :mali) == :too_far
+  expect range_drawn(tab, :seller(:somchai), :mali) == :easy
 }
