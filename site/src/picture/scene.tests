@@ -3,6 +3,8 @@ import test_tabs { BoundingBox, BrowserTab, css, wait }
 import ../playing { begin_move, coins_in, hail, open_night, short_name, tin, wait_turns, windows }
 import ../rules/canal { Range }
 import ../rules/coins { Coin }
+import ../rules/market { Turn }
+import ../rules/money { Toss }
 import ../rules/night { Night, Seed }
 import ../rules/samples { careless_night }
 
@@ -132,4 +134,58 @@ test "Somchai's rings show an easy toss to Mali, who is outside yours" {
   tab.click("Wait")
   expect coins_in(tab, ".in-the-air") == "5" and range_drawn(tab, :you, :mali) == :too_far
   expect range_drawn(tab, :seller(:somchai), :mali) == :easy
+}
+
+// Each toss of a turn, with the boat that should have the rings, and the seller at its other end.
+fn tosses_in(turn: Turn) -> List<(Toss, Boat, Seller)> {
+  var found = List<(Toss, Boat, Seller)>()
+  if turn.exchange is some(yours) and turn.move.hailed() is some(seller) {
+    for toss in [yours.paid, yours.back] { found.push((toss, :you, seller)) }
+  }
+
+  if turn.aside is some(aside) and aside.exchange is some(theirs) {
+    for toss in [theirs.paid, theirs.back] {
+      found.push((toss, :seller(aside.errand.buyer), aside.errand.good.seller))
+    }
+  }
+
+  found.filter(((toss, _, _)) => toss.coins.size() > 0)
+}
+
+fn has_pairs_of_one_size(tab: BrowserTab, pairs: Int) -> Bool {
+  [".reach", ".easy-reach"].all(ring_class => {
+    rings = tab.bounding_boxes(css(ring_class))
+    rings.size == pairs
+      and rings.all(
+        ring => (ring.width - rings[0].width).abs() + (ring.height - rings[0].height).abs() < 0.1
+      )
+  })
+}
+
+test "every toss, whoever makes it, is drawn with rings that show its range" {
+  set_time_limit(8m)
+  seed: Seed = each(38, 215)
+  tab = open_night(seed)
+  var market = copy Night.from_seed(seed).dusk
+  var ranges = Set<(Boat, Range)>(), rains = Set<Rain>()
+  for time, move in careless_night(market, seed) {
+    (width, height) = windows[time % windows.size]
+    tab.resize(width, height)
+    begin_move(tab, move)
+    wait(100ms)
+    for (toss, ringed, other) in tosses_in(market.play(move)) {
+      range = market.setting.range(toss.from, toss.to, time)
+      expect coins_in(tab, ".in-the-air") == faces(toss.coins.list())
+      expect range != :too_far and range_drawn(tab, ringed, other) == range
+      expect has_pairs_of_one_size(tab, if ringed == :you { 1 } else { 2 })
+      ranges.add((ringed, range))
+      if ringed != :you { rains.add(market.setting.rains[time]) }
+      wait(if toss.short is none { 1s } else { 2s })
+    }
+
+    expect tab.count(css(".in-the-air")) == 0 and has_pairs_of_one_size(tab, 1)
+  }
+
+  // You and the three buyers each made an easy toss and a long one, and errands ran in every rain.
+  expect ranges.size == 8 and rains.size == Rain.all.size
 }
