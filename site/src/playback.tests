@@ -1,5 +1,5 @@
 import test_tabs { BrowserTab, css, wait }
-import ./playing { coins_in, hail, open_night, pick, tin, toss }
+import ./playing { coins_in, hail, open_night, pick, tin, toss, wait_turns }
 
 with test_tabs
 
@@ -70,4 +70,54 @@ test "with reduced motion, a turn is over at once" {
   offer_ten_for_rambutans(tab)
   tab.click("Toss")
   expect tin(tab, "you") == "5 2 2 1 1"
+}
+
+fn rings_shown(tab: BrowserTab) -> Int { tab.count(css(".reach, .easy-reach")) }
+
+fn watch_daeng_toss_a_twenty() -> BrowserTab {
+  tab = open_night(8)
+  wait_turns(tab, 1)
+  tab.click("Wait")
+  expect coins_in(tab, ".in-the-air") == "20"
+  expect rings_shown(tab) == 4 and tab.count(css(".rings.faded")) == 1
+  tab
+}
+
+test "Take back takes the buyer's rings away with her coin" {
+  tab = watch_daeng_toss_a_twenty()
+  tab.click("Take back")
+  always(() => rings_shown(tab) == 2 and tab.count(css(".faded")) == 0, () => wait(5s))
+  expect tab.texts(css(".now b")) == ["9:30 pm"] and coins_in(tab, ".bed") == ""
+}
+
+test "the buyer's rings go at once for Skip, for Z, and for starting over" {
+  tab = watch_daeng_toss_a_twenty()
+  match each("Skip", "z", "Start over") {
+    "Skip" => tab.click("Skip")
+    "z" => tab.press("z")
+    else => {
+      tab.click("Night 8")
+      tab.click("Start over")
+    }
+  }
+
+  expect rings_shown(tab) == 2 and tab.count(css(".faded, .in-the-air")) == 0
+}
+
+test "an errand in which no coin is tossed has no rings" {
+  tab = open_night(50)
+  wait_turns(tab, 1)
+  expect tab.has_text(css(".forecast"), "Auntie Noi can’t make 18 in change.")
+  always(
+    () => rings_shown(tab) == 2 and tab.count(css(".faded, .in-the-air")) == 0,
+    () => wait_turns(tab, 1),
+  )
+
+  expect tab.texts(css(".now b")) == ["10:00 pm"]
+}
+
+test "How to play explains the buyer's rings" {
+  tab = open_night(1)
+  tab.click("How to play")
+  expect tab.has_text(css(".customs"), "in the buyer’s color appears round the buyer’s float")
 }

@@ -36,6 +36,10 @@ pub view Help(children: view(), on.close) {
       <dd>
         "Sellers buy from each other too, with the same reach as yours, so the coin may change boats. The strip of hours has a dot for each errand, and a ring when the boat that has the coin will be in reach. Press the clock to read it in words."
       </dd>
+      <dt>"Their reach"</dt>
+      <dd>
+        "While an errand’s coins are in the air, your rings fade, and a pair in the buyer’s color appears round the buyer’s float. They mean the same as yours: the other boat has to be inside the dashed ring, and beyond the solid one it’s a long toss."
+      </dd>
     </dl>
     children()
     <footer><button class="primary" on.click={on.close()}>"Close"</button></footer>

@@ -13,9 +13,14 @@
 .range-easy .float { fill: var(--easy); }
 .range-long .float { fill: var(--long); }
 
+.rings { pointer-events: none; }
 .reach, .easy-reach { stroke-width: 2; transition: rx 1.1s, ry 1.1s; }
 .reach { fill: #ffc8700a; stroke: var(--long); stroke-opacity: 0.75; stroke-dasharray: 10 8; }
 .easy-reach { fill: #5ff0e00f; stroke: var(--easy); stroke-opacity: 0.55; }
+
+/* During an errand, your rings give way to the buyer's. */
+.faded { opacity: 0.2; transition: opacity 0.15s; }
+.tinted :is(.reach, .easy-reach) { fill: var(--tint); fill-opacity: 0.06; stroke: var(--tint); stroke-opacity: 0.9; }
 
 /* A toss cuts the drift short, so that coins fly only between boats that are drawn within reach. */
 .tossing :is(.afloat, .reach, .easy-reach) { transition: none; }

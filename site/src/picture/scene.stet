@@ -1,5 +1,5 @@
 // The whole picture of the market.
-import ../rules/canal { Rain, mooring, slant }
+import ../rules/canal { Rain, slant }
 import ../rules/cast { Boat, Seller }
 import ../rules/flight { Flight, in_tin }
 import ../rules/market { Market }
@@ -22,7 +22,11 @@ pub view Scene(market: Market, flight: Flight?, hailed: Seller, on.hail: Seller)
         style.opacity={daylight(market.time)}
       />
       <Ripples/>
-      <Reach rain={market.rain()}/>
+      // The rings come before all of the coins, so that they can't cover one.
+      <Reach market={market} boat={:you} class.faded={flight?.errand is not none}/>
+      if flight?.errand is some(errand) {
+        <Reach market={market} boat={:seller(errand.buyer)} class="tinted of-{errand.buyer.name}"/>
+      }
       <tosses.Bed bed={flight?.before.bed else market.money.bed}/>
       for seller in Seller.all {
         <Afloat
@@ -71,8 +75,10 @@ view Afloat(market: Market, boat: Boat, children: view(), ...g) {
 }
 
 // A circle on the water is an ellipse in the picture.
-view Reach(rain: Rain) {
-  <g transform="translate({mooring.x} {mooring.y})">
+view Reach(market: Market, boat: Boat, ...g) {
+  (at, rain) = (market.setting.position(boat, market.time), market.rain())
+
+  <g class="rings" transform="translate({at.x} {at.y})" ...>
     <ellipse class="reach" rx={rain.reach} ry={F64(rain.reach) / F64(slant)}/>
     <ellipse class="easy-reach" rx={rain.easy_reach} ry={F64(rain.easy_reach) / F64(slant)}/>
   </g>
