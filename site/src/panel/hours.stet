@@ -53,11 +53,21 @@ fn errand_due(market: Market, time: Time) -> Errand? {
   if has_given_up { none } else { errand }
 }
 
+table how_far(range: Range) -> Str {
+  :easy    => "by an easy toss"
+  :long    => "by a long toss"
+  :too_far => "but is out of reach"
+}
+
+fn errand_notice(market: Market, time: Time) -> Text {
+  errand = errand_due(market, time) else return ""
+  range = errand.range(market.setting, time)
+  " {errand.buyer.title} is due to buy {errand.good.noun}, {how_far(range)}."
+}
+
 fn summary(market: Market, time: Time) -> Text {
   rain = market.setting.rains[time]
-  due = errand_due(market, time)
-      .map(errand => " {errand.buyer.title} is due to buy {errand.good.noun}.")
-    else ""
+  due = errand_notice(market, time)
   "{clock(time)}. {rain.title}.{nearness(range_to_coin(market, time))}{due}"
 }
 

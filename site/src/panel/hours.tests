@@ -1,7 +1,8 @@
 import test_tabs { BrowserTab, css }
 import ../playing { buy, deal, open_night, skip_ahead, toss, wait_turns }
-import ../rules/night { Night }
-import ../rules/samples { careless_night }
+import ../rules/night { Night, Seed }
+import ../rules/samples { careless_night, sample_setting }
+import ../rules/setting { Setting }
 
 with test_tabs
 
@@ -10,13 +11,13 @@ test "the strip tells the time, and what's coming" {
   expect tab.texts(css(".now > *")) == ["9:00 pm", "Steady rain, 18 turns left"]
   expect [3, 4, 5].map(n => tab.attribute(css(".hours li:nth-child({n})"), "data-tip") else "") == [
     "10:00 pm. Downpour. The coin is out of reach.",
-    "10:30 pm. Downpour. The coin is a long toss away. Old Heng is due to buy limes.",
+    "10:30 pm. Downpour. The coin is a long toss away. Old Heng is due to buy limes, by an easy toss.",
     "11:00 pm. Downpour. The coin is an easy toss away.",
   ]
   toss(tab, "Wait")
   expect tab.texts(css(".now > *")) == ["9:30 pm", "Downpour, 17 turns left"]
   expect tab.attribute(css(".hours .past"), "data-tip")
-    == "9:00 pm. Steady rain. Somchai is due to buy a candle."
+    == "9:00 pm. Steady rain. Somchai is due to buy a candle, by an easy toss."
 }
 
 // Tabs along the strip, and returns all that Enter brings up there.
@@ -35,7 +36,7 @@ fn found_by_keys(tab: BrowserTab) -> Text {
 }
 
 test "with only a keyboard, you can find out whose errand is due when" {
-  expect found_by_keys(open_night(1)).contains("Old Heng is due to buy limes.")
+  expect found_by_keys(open_night(1)).contains("Old Heng is due to buy limes, by an easy toss.")
 }
 
 test "all that a mouse finds by hovering can be found with the keyboard" {
@@ -74,5 +75,48 @@ test "an errand is shown just when its buyer calls, unless he has run out of mon
       is_shown = tab.count(css(".hours .current .of-{buyer.name}")) == 1
       expect is_shown == (aside.result != :stayed_away)
     }
+  }
+}
+
+test "Hour by hour gives each errand's range, by where the boats are then" {
+  tab = open_night(8)
+  tab.click(css(".now"))
+  lines = tab.texts(css(".timetable p"))
+  expect lines[..4] == [
+    "9:00 pm. Steady rain. The coin is out of reach. Somchai is due to buy a candle, by an easy toss.",
+    "9:30 pm. Downpour. The coin is out of reach. Madam Daeng is due to buy limes, by a long toss.",
+    "10:00 pm. Downpour. The coin is out of reach.",
+    "10:30 pm. Downpour. The coin is a long toss away. Old Heng is due to buy limes, by a long toss.",
+  ]
+  expect lines[8]
+    == "1:00 am. Downpour. The coin is out of reach. Old Heng is due to buy limes, by an easy toss."
+}
+
+test "an errand that comes to nothing has its range too, before and after" {
+  tab = open_night(50)
+  for _ in 0..3 {
+    expect tab.attribute(css(".hours li:nth-child(2)"), "data-tip") is some(tip)
+      and tip.ends_with("Madam Daeng is due to buy limes, by a long toss.")
+    wait_turns(tab, 1)
+  }
+}
+
+// No night is dealt with the boats so far apart.
+test "a buyer who is across the canal from the seller is out of reach" {
+  setting = Setting { ..sample_setting, places: [0, 6, 10, 4, 2, 8] }
+  market = Market(setting, Night.from_seed(1).dusk.money)
+  expect summary(market, 1).ends_with(" Madam Daeng is due to buy limes, but is out of reach.")
+}
+
+test "from dusk on, the strip gives the range at which an errand is run" (seed: Seed, whim: u32) {
+  var market = copy Night.from_seed(seed).dusk
+  var markets = List<Market>()
+  for move in careless_night(market, whim) {
+    markets.push(market)
+    turn = market.play(move)
+    paid = turn.aside?.exchange?.paid else continue
+    is_long = market.setting.range(paid.from, paid.to, turn.time) == :long
+    ending = if is_long { ", by a long toss." } else { ", by an easy toss." }
+    for shown in markets + [market] { expect summary(shown, turn.time).ends_with(ending) }
   }
 }

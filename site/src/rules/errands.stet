@@ -1,8 +1,9 @@
 // What the sellers buy from each other. Each has a habit of paying, which you can scheme around.
+import ./canal { Range }
 import ./cast { Good, Seller }
 import ./change { fewest, is_fewest }
 import ./coins { Coin, Coins }
-import ./setting { Price, Time }
+import ./setting { Price, Setting, Time }
 
 pub table Errand | buyer: Seller | good: Good {
   courtship      | :somchai      | :candle
@@ -17,6 +18,11 @@ pub fn errand_at(time: Time) -> Errand? {
     3 => :soup
     else => none
   }
+}
+
+// How far apart the buyer and the seller are at that hour, in its rain.
+pub fn Errand.range(self, setting: Setting, time: Time) -> Range {
+  setting.range(:seller(@buyer), :seller(@good.seller), time)
 }
 
 // Daeng pays with her largest coin if that's enough, to empty Noi's tin. Otherwise a buyer comes as
