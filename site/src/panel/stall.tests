@@ -1,6 +1,8 @@
 import test_tabs { css, wait }
-import ../playing { begin_move, coins_in, open_night, prepare_move, wait_turns }
+import ../playing { begin_move, coins_in, open_night, prepare_move, skip_ahead, wait_turns }
 import ../rules/coins { Coins }
+import ../rules/night { Night }
+import ../rules/samples { careless_night }
 
 with test_tabs
 
@@ -24,4 +26,30 @@ test "Noi has no more limes to spare for you, and still sells some to Daeng" {
   expect coins_in(tab, ".in-the-air") == "10"
   wait(1100ms)
   expect coins_in(tab, ".in-the-air") == "5 2"
+}
+
+test "every stall counts down what's to spare by your purchases alone, and says so" {
+  set_time_limit(4m)
+  (tab, dusk) = (open_night(19), Night.from_seed(19).dusk)
+  var seen = Set<(Good, Int)>()
+  for whim in 0..300 {
+    var market = copy dusk
+    moves = careless_night(dusk, whim)
+    for time, move in moves {
+      for good in Good.all {
+        spare = 3 - moves[..time].count(made => made is :buy(bought, _) and bought == good)
+        if market.range_to(good.seller) == :too_far or seen.has((good, spare)) { continue }
+        seen.add((good, spare))
+        skip_ahead(tab, 19, moves[..time])
+        prepare_move(tab, :buy(good, Coins {}))
+        expect tab.texts(css(".choice[aria-pressed=true] small")) == ["{spare} to spare"]
+        expect tab.is_visible("{good.seller.title} has no more to spare.") == (spare == 0)
+      }
+
+      _ = market.play(move)
+    }
+  }
+
+  // Each good was read at every count, from 3 down to 0.
+  expect seen.size == Good.all.size * 4
 }
