@@ -24,7 +24,7 @@ test "a purchase does what its forecast said" {
   toss(tab, "Toss")
   expect tin(tab, "you") == "5 2 2 1 1" and tin(tab, "lek") == "10 10 5 2 1 1"
   expect coins_in(tab, ".stall > .handful") == "10 10 5 2 1 1"
-  expect tab.is_visible("Your purse: 11") and tab.is_visible("2 left")
+  expect tab.is_visible("Your purse: 11") and tab.is_visible("2 to spare")
   expect tab.is_visible("In your basket: coffee ×1 (for Auntie Noi)")
 }
 
@@ -33,7 +33,7 @@ test "a stall lists its prices and stock, and what you have to sell there" {
   buy(tab, "Lek", "a coffee for 3", [1])
   hail(tab, "Noi")
   expect tab.texts(css(".ware > span")) == ["Limes 3", "Mango 6", "Pineapple 10", "Coffee 5"]
-  expect tab.texts(css(".ware > small")) == ["3 left", "3 left", "you have 0", "you have 1"]
+  expect tab.texts(css(".ware > small")) == ["3 to spare", "3 to spare", "you have 0", "you have 1"]
 }
 
 test "left alone, the coin reaches Heng as change, and the strip follows it there" {

@@ -50,7 +50,11 @@ view Offers(seller: Seller, market: Market) {
     <Row title="Buy">
       for good in seller.goods() {
         <Choice offer={:buy(good)} aria-label="Buy {good.noun} for {market.setting.price(good)}">
-          <Ware good={good} price={market.setting.price(good)} note="{market.stock(good)} left"/>
+          <Ware
+            good={good}
+            price={market.setting.price(good)}
+            note="{market.stock(good)} to spare"
+          />
         </Choice>
       }
     </Row>

@@ -40,7 +40,7 @@ pub fn excuse(refusal: Refusal, seller: Seller) -> Text {
   match refusal {
     :night_is_over => "The night is over."
     :out_of_reach => "{seller.title} is out of reach."
-    :sold_out => "{seller.title} has none left."
+    :sold_out => "{seller.title} has no more to spare."
     :not_yours => "You have none to sell."
     :too_little(missing) => "Pick coins worth {missing} more."
     :spare_coin => "That’s a coin more than the price needs. Put one back."
