@@ -1,6 +1,6 @@
 // The market's customs, in the terms that `Market.play` is proved to keep. None of this runs. It's
 // written apart from the code that it judges, so that one slip can't change both.
-import ./canal { distance_squared }
+import ./canal { Range, distance_squared }
 import ./cast { Boat, Good, Seller }
 import ./change { can_make, is_fewest }
 import ./coins { Coin, Coins }
@@ -190,6 +190,18 @@ pub spec fn is_run_fairly(aside: Aside, market: Market) -> Bool {
       and not can_make(market.tin(seller), due)
       and any paid: Coins { is_held_out(paid, due, errand, market) }
     else => false
+  }
+}
+
+// Out of reach, no coin is tossed. An easy toss loses none, and a long one scatters three or more.
+pub spec fn is_run_at(range: Range, aside: Aside) -> Bool {
+  if range == :too_far {
+    return aside.result == :stayed_away and aside.exchange is none
+  }
+
+  done = aside.exchange else return true
+  every toss in [done.paid, done.back] {
+    (toss.short is not none) == (range == :long and toss.coins.size() >= 3)
   }
 }
 

@@ -125,6 +125,11 @@ pub fn Market.play(edit self, move: Move) -> Turn {
         or result.aside is some(Aside { errand: :courtship, result: :settled, .. }))
   }
 
+  // An errand is run at the range that the strip gives for it.
+  claim if succeeds and result.aside is some(aside) {
+    customs.is_run_at(aside.errand.range(@setting, result.time), aside)
+  }
+
   // The tins, the bed and the goods change by just what the turn reports.
   claim if succeeds {
     every boat: Boat {
