@@ -31,7 +31,7 @@ Keeping the coins large has a limit: from 15 coins on, a tin may cover the name 
 
 **Only Somchai overpays.** It's proved that the errand that's due is run exactly when the night goes on, the buyer is within reach and has the money, and, for Somchai, he hasn't yet paid just a candle's price. The buyer pays by habit: Daeng with her largest coin if that's enough, and otherwise as near to the price as can be. Only if no handful makes the change does Somchai let Mali keep it, or anyone else go without.
 
-**Errands don't use up stock.** A stall counts only what its seller has to spare for you, from "3 to spare" down to "0 to spare". After that she "has no more to spare", and still sells to the other boats.
+**Errands don't use up stock.** A stall counts only what its seller has to spare for you, from "3 to spare" down to "0 to spare". After that she "has no more to spare", and still sells to the other boats. It's proved that only your purchases lower the count. The words are only tested, for every good at every count.
 
 **The lucky coin leaves a tin only as correct change.** This is proved, both for your moves and for the sellers' errands, and so is that only a purchase brings it home.
 
@@ -44,6 +44,8 @@ Keeping the coins large has a limit: from 15 coins on, a tin may cover the name 
 That the rings on the screen are that reach is tested, by measuring all six boats in Chromium through two nights. Those have a boat at every place in every rain, and the window goes through five sizes. After a turn, the picture takes a second to drift to its new places. A toss cuts that short, which test/hasty_tosses.py measures.
 
 **The sellers' reach is shown too.** While an errand's coins are in the air, both ways, the buyer has a dashed ring and a solid ring in her color, and yours fade. Hers are the same size as yours and mean the same. They never cover a coin or catch a click, and they go when the last coin lands or the toss is cut short. Wherever the strip or Hour by hour says that an errand is due, it adds whether that's by an easy toss, by a long toss or out of reach.
+
+It's proved that an errand is run at the range that's worked out for its hour: out of reach no coin is tossed, an easy toss loses none, and a long one loses a coin from three or more. That the strip gives each hour's range in the right words is only tested, on generated nights. The rings are only tested too: Chromium measures every toss of two nights, in which you and each buyer make both easy and long ones. test/hasty_tosses.py checks their color, that they lie under the coins and take no clicks, and that yours fade and come back.
 
 **Every night can be won.** This is checked each time that a night is dealt: a search proposes a plan, and the night is used only if replaying that plan wins. So it's proved that any night that's dealt starts with the one lucky coin in Noi's tin, and has a plan whose moves are all allowed and bring it home. That the dealing finds such a night is tested, for all 9,999 seeds, along with the coin's being three boats away. If 60 deals all failed, a seed would get a spare night, and none does. That test also fails if any seed's night changes, since links and saves rely on it. It runs the rules as native code. To run it on the page's JavaScript, which takes some three minutes, use `stet test site/src/rules/night.tests --js`.
 
