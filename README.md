@@ -1,6 +1,6 @@
 # The Coin With the Hole
 
-You spent your grandmother's lucky coin on limes, and have one rainy night in a floating market to get it back as change. It's a puzzle of 18 turns, with six sellers, 9,999 nights and nine endings to collect.
+You spent your grandmother's lucky coin on limes, and have one rainy night in a floating market to get it back as change. It's a puzzle of 18 turns, with six sellers, 9,999 nights and ten endings to collect.
 
 The page is HTML and SVG, written in Stet. Stet's pages are experimental, and this one has been tried only in Chromium.
 
@@ -14,6 +14,22 @@ The page is HTML and SVG, written in Stet. Stet's pages are experimental, and th
 Click a boat or a face to hail it. Choose something to buy, sell, break or ask, pick coins from your purse, and read what will come back before you toss. The lucky coin counts as a 2, and its holder gives her plain 2s first, so you have to draw those out. Press the clock to read the rain and the errands, hour by hour.
 
 Any turn can be taken back, with no redo, and Grandmother will suggest a move if you ask. Before she gives up she tries every move for three turns, and then only the likeliest lines, so she may miss a win that's further off. The browser keeps the endings that you've found, and your turns in every night that you've played, which all of its tabs share. A link such as `?night=42` deals the same night for anyone.
+
+## Grandmother's book
+
+**Lives carry on.** A night picks up from the book as it stood at that night's first turn, and afresh if it's started over or taken back to dusk. Each purchase tells the seller's next confidence. After the last come three lines of small talk, whose rotation also carries on from night to night. When a move ends the night, won or lost, the book keeps the furthest that each seller has got.
+
+**Favors.** Once the book has all of a seller's confidences, counting that night's, a win in which you made the sale that she'd like earns her last page. The win that earns the sixth page brings the tenth ending. A page is earned once, so if you take that win back and make it again, the book still has the page and the ending doesn't announce it again.
+
+**Promises.** "Promise it" opens a night that can be won with the favor done. It looks from the night after this one, wraps after 9,999, and comes to this one last. It passes over nights that are begun or promised, or where no way is found. A promise stays with its night for good, and changes no rule of play. There Grandmother suggests moves that keep it, and says so if she sees only a way to the coin.
+
+The browser keeps the book and the promises, and all of its tabs share them. A save from before the book has an empty one, which is what its nights picked up from.
+
+These must always hold:
+
+- A promised night can be won with its favor done.
+- The book never loses anything, skips a confidence, or has a page that wasn't earned.
+- What a night's diary says of a turn never changes while that turn stands.
 
 ## The rules, and how they're kept
 
