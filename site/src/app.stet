@@ -64,7 +64,7 @@ view Page() {
       </Zoomable>
     </div>
     <div class="tale" role="status">
-      <Tale key={game.turns.size} passage={story.latest_passage(game.turns)}/>
+      <Tale key={game.turns.size} passage={story.latest_passage(game.turns, game.picked_up)}/>
     </div>
     <Panel/>
     if @sheet is some(open) { <OpenSheet open={open}/> }
@@ -106,7 +106,7 @@ view Panel() {
 
 view OpenSheet(open: Sheet) {
   match open {
-    :diary => <Diary turns={game.turns} on.close={@sheet = none}/>
+    :diary => <Diary turns={game.turns} picked_up={game.picked_up} on.close={@sheet = none}/>
     :timetable => <Timetable market={playback.shown} on.close={@sheet = none}/>
     :nights => <Nights on.close={@sheet = none}/>
     :help => <Help on.close={@sheet = none}><shortcuts.Sheet commands={keys}/></Help>

@@ -2,6 +2,7 @@
 // from those, so no saved text can put the market in a state that breaks its rules.
 import router
 import storage
+import ./rules/book { Book }
 import ./rules/market { Market, Move, Turn }
 import ./rules/night { Night, Seed }
 import ./rules/progress { Progress }
@@ -9,6 +10,9 @@ import ./words/endings { Ending, endings_of }
 
 live saved = storage.slot("progress", Progress {})
 live collection = storage.slot("endings", List<Ending>())
+
+// This has a slot of its own, which a tab that still runs an older page can't write over.
+live saved_book = storage.slot("book", Book())
 
 pub var seed: Seed = seed_in_address() else @saved.value.seed
 pub live night = Night.from_seed(@seed)
@@ -18,6 +22,8 @@ pub live turns = turns_from(@night.dusk, @saved.value.moves_of(@seed))
 pub live market = market_after(@night.dusk, @turns)
 pub live endings_found = @collection.value
 pub live nights_begun = @saved.value.nights_begun()
+pub live book = @saved_book.value
+pub live picked_up = @book.picked_up(@seed)
 
 // A reload then comes back to this night, whichever one another tab has played since.
 task keep_seed_in_address {
@@ -54,12 +60,18 @@ pub fn return_to_dusk() { save([]) }
 // Returns none if the move is refused.
 pub fn play(move: Move) -> Turn? {
   turn = try turns_from(@market, [move]).first()
+  number = @seed
+  if @turns.is_empty() { @saved_book.change(it => it.pick_up(number)) }
   save(@turns + [turn])
-  for ending in endings_of(@market) {
+  if @market.outcome() is not none { finish(number, @market) }
+  turn
+}
+
+fn finish(number: Seed, end: Market) {
+  @saved_book.change(it => it.write_up(number, end))
+  for ending in endings_of(end) {
     @collection.change(found => if not found.has(ending) { found.push(ending) })
   }
-
-  turn
 }
 
 pub fn take_back() {

@@ -100,3 +100,18 @@ fn pick_just(tab: BrowserTab, hand: Coins) {
     if is_wanted != (tab.attribute(button, "aria-pressed") == "true") { tab.click(button) }
   }
 }
+
+// Plays the moves with the page's own controls.
+pub fn play_moves(tab: BrowserTab, moves: [Move]) {
+  for move in moves {
+    begin_move(tab, move)
+    wait(9s)
+  }
+}
+
+pub fn read_diary(tab: BrowserTab) -> List<Text> {
+  tab.click("Diary")
+  passages = tab.texts(css(".diary .passage"))
+  tab.click("Close")
+  passages
+}

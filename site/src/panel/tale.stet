@@ -2,6 +2,7 @@
 import widgets/dialog
 import ../picture/coin { Token }
 import ../picture/people { Portrait }
+import ../rules/book { Told }
 import ../rules/market { Turn }
 import ../words/phrases { clock }
 import ../words/story { Passage, latest_passage }
@@ -19,7 +20,7 @@ pub view Tale(passage: Passage) {
   </div>
 }
 
-pub view Diary(turns: [Turn], on.close) {
+pub view Diary(turns: [Turn], picked_up: Told, on.close) {
   <dialog.Dialog aria-label="Diary" on.close={on.close()}>
     <h2 tabindex="-1" autofocus>"The night so far"</h2>
     <ol class="diary">
@@ -27,7 +28,7 @@ pub view Diary(turns: [Turn], on.close) {
       for i, turn in turns key i {
         <li>
           <h3>{clock(turn.time)}</h3>
-          <Tale passage={latest_passage(turns[..i + 1])}/>
+          <Tale passage={latest_passage(turns[..i + 1], picked_up)}/>
           if turn.exchange is some(exchange) { <small><Receipt exchange={exchange}/></small> }
           if turn.aside is some(aside) { <small><ErrandReceipt aside={aside}/></small> }
         </li>

@@ -51,3 +51,33 @@ pub fn careless_night(take market: Market, whim: Int) -> List<Move> {
 
   moves
 }
+
+pub const limes_for_ten = Move.buy(:limes, Coins { tens: 1 })
+pub const limes_for_five = Move.buy(:limes, Coins { fives: 1 })
+
+// These win the nights that they're named for.
+pub const night_1_win: List<Move> = [
+  :buy(:coffee, Coins { twos: 1, ones: 1 }),
+  :wait,
+  :wait,
+  limes_for_ten,
+  :sell(:coffee),
+  :break_coin(:heng, :five, Coins { twos: 2, ones: 1 }),
+  limes_for_five,
+]
+
+pub const night_2_win: List<Move> = [
+  :buy(:rambutans, Coins { twos: 1 }),
+  :sell(:rambutans),
+  :wait,
+  limes_for_ten,
+  limes_for_five,
+  limes_for_five,
+]
+
+pub const night_3_win: List<Move> = [
+  :buy(:noodles, Coins { fives: 1, twos: 1, ones: 1 }),
+  :sell(:noodles),
+  limes_for_ten,
+  limes_for_ten,
+]

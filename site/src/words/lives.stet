@@ -1,4 +1,4 @@
-// What the sellers say. Each has as many confidences as things to sell, so no purchase is silent.
+// What the sellers say. Each purchase tells a confidence, or small talk once those have all been told.
 import ../rules/cast { Good, Seller }
 import ../rules/market { Topic }
 
@@ -58,6 +58,49 @@ pub fn confidences(seller: Seller) -> List<Text> {
     :somchai => somchai
     :mali => mali
     :lek => lek
+  }
+}
+
+// `told` is how many lines she has told before this one.
+pub fn on_selling(seller: Seller, told: Int) -> Text {
+  life = confidences(seller)
+  if told < life.size { return life[told] }
+  chatter = small_talk(seller)
+  chatter[(told - life.size) % chatter.size]
+}
+
+fn small_talk(seller: Seller) -> List<Text> {
+  match seller {
+    :noi => [
+      "“Roll a lime before you cut it. Most things give more if they’ve been leaned on a little.”",
+      "“You again. I’ve told you everything that I know, and some things that I didn’t.” She counts your coins anyway.",
+      "“Is she wearing a coat? Don’t look. Just tell me whether she’s wearing a coat.”",
+    ]
+    :daeng => [
+      "“Rain is very good for the complexion, darling. I expect to be twenty by morning.”",
+      "“I’ve said far too much to you. Kindly go back to thinking me shallow.”",
+      "“Stand a little to the left. No, my left. I like to keep an eye on the competition.”",
+    ]
+    :heng => [
+      "“Eat it while it’s hot. It has waited thirty-one years, and it doesn’t like to wait any more.”",
+      "“On wet nights I leave the lid off. It saves me adding the water.”",
+      "He tastes the broth, thinks, and tells the photograph, “Yes, I know.”",
+    ]
+    :somchai => [
+      "“That’s a good one. I’ve been talking to it all evening, for practice.”",
+      "“Fine weather,” he says, with rain running off his hat. He is looking at the lanterns.",
+      "“You don’t need any candles, I suppose? No. No, I couldn’t really part with them.”",
+    ]
+    :mali => [
+      "“Keep it out of the wet. Paper forgives nearly anything else.”",
+      "“Would you call this a drizzle or a shower? It’s for the accounts.”",
+      "“There’s glue in my hair, isn’t there? Since when? Since before he came by?”",
+    ]
+    :lek => [
+      "“You’re a regular now. That’s the same price, but I nod.” He nods.",
+      "“What’s seven eights? It’s not homework. It’s a business matter.”",
+      "“I don’t drink it myself. I tried it once, and rearranged the whole boat.”",
+    ]
   }
 }
 

@@ -1,4 +1,5 @@
 // The night as a story, with a passage for each turn.
+import ../rules/book { Told }
 import ../rules/cast { Seller }
 import ../rules/market { Turn }
 import ./lives
@@ -20,11 +21,14 @@ const lulls: List<Text> = [
   "Woodsmoke, wet rope, burnt sugar. Someone laughs, three roofs away.",
 ]
 
-// The passage for the last of these turns.
-pub fn latest_passage(turns: [Turn]) -> Passage {
+// The passage for the last of these turns, in a night that picked up where `picked_up` says.
+pub fn latest_passage(turns: [Turn], picked_up: Told) -> Passage {
   turn = turns.last() else return opening
   text: Text = match turn.move {
-    :buy(good, _) => lives.confidences(good.seller)[purchases_from(good.seller, turns) - 1]
+    :buy(good, _) => {
+      earlier = purchases_from(good.seller, turns) - 1
+      lives.on_selling(good.seller, picked_up[Int(good.seller)] + earlier)
+    }
     :sell(_) if turns.count(other => other.move == turn.move) > 1 =>
       "“More? Well, the last did me no harm.”"
     :sell(good) => lives.on_buying(good)
