@@ -46,5 +46,6 @@ aside > :global(:not(.buttons) button) { scroll-margin-bottom: 5rem; }
 
 @media (max-width: 34rem) {
   h1 { width: 100%; }
-  header { justify-content: space-between; }
+  header { justify-content: space-between; column-gap: 0; }
+  header button { padding-inline: 0.3rem; }
 }

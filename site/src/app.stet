@@ -11,6 +11,7 @@ import ./panel/counter
 import ./panel/finale { Closing }
 import ./panel/help { Help }
 import ./panel/hours { Hours, Timetable }
+import ./panel/keepsake { OpenBook }
 import ./panel/nights { Nights }
 import ./panel/stall { Stall }
 import ./panel/tale { Diary, Tale }
@@ -21,7 +22,7 @@ import ./words/story
 
 const config = site.Config { base: "./" }
 
-type Sheet = diary | timetable | nights | help
+type Sheet = diary | book | timetable | nights | help
 type Shortcut = deal | wait | take_back
 
 const keys: List<Command<Shortcut>> = [
@@ -84,6 +85,7 @@ view Masthead() {
     </button>
     <button class="ghost small" on.click={@sheet = :nights}>"Night {game.seed}"</button>
     <button class="ghost small" on.click={@sheet = :diary}>"Diary"</button>
+    <button class="ghost small" on.click={@sheet = :book}>"Book"</button>
     <button class="small" on.click={@sheet = :help}>"How to play"</button>
   </header>
 }
@@ -107,6 +109,7 @@ view Panel() {
 view OpenSheet(open: Sheet) {
   match open {
     :diary => <Diary turns={game.turns} picked_up={game.picked_up} on.close={@sheet = none}/>
+    :book => <OpenBook on.close={@sheet = none}/>
     :timetable => <Timetable market={playback.shown} on.close={@sheet = none}/>
     :nights => <Nights on.close={@sheet = none}/>
     :help => <Help on.close={@sheet = none}><shortcuts.Sheet commands={keys}/></Help>

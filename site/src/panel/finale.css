@@ -15,4 +15,7 @@ p { margin: 0; font: 1.05rem/1.4 var(--font-heading); }
 .meanwhile { display: flex; gap: 0.9rem; margin-top: 0.8rem; padding-top: 0.8rem; border-top: 1px solid var(--border); }
 h3 { margin: 0; font: italic 700 1.15rem var(--font-heading); color: var(--tint); }
 
+.in-the-book { display: grid; gap: 0.6rem; margin-top: 0.8rem; padding-top: 0.8rem; border-top: 1px solid var(--border); }
+.in-the-book button { justify-self: center; }
+
 @keyframes come-home { from { transform: translateY(-6rem) rotateY(1080deg); } }

@@ -6,6 +6,7 @@ import ../picture/coin { Token }
 import ../picture/people { Portrait }
 import ../rules/market { Market }
 import ../rules/night { Seed, last_seed }
+import ./keepsake { OpenBook, Tally }
 import ./nights { Collection }
 import ../words/endings { Ending, endings_of, epilogue }
 
@@ -30,6 +31,8 @@ fn next_night() -> Seed {
 }
 
 view Finale(reached: [Ending], on.close) {
+  var is_book_open = false
+
   <dialog.Dialog aria-label="How the night ended" on.close={on.close()}>
     for ending in reached {
       if ending.subject is some(seller) {
@@ -45,6 +48,10 @@ view Finale(reached: [Ending], on.close) {
         </article>
       }
     }
+    <section class="in-the-book">
+      <Tally/>
+      <button class="small" on.click={@is_book_open = true}>"Open the book"</button>
+    </section>
     <Collection/>
     <footer>
       <button on.click={on.close()}>"Look around"</button>
@@ -52,4 +59,5 @@ view Finale(reached: [Ending], on.close) {
       <button class="primary" on.click={commands.start(next_night())}>"Next night"</button>
     </footer>
   </dialog.Dialog>
+  if @is_book_open { <OpenBook on.close={@is_book_open = false}/> }
 }

@@ -1,0 +1,42 @@
+/* The dialog is the book's cloth cover, and the lives are written on paper inside it. */
+.book { width: 58rem; padding: 0 0.9rem; border: 1px solid #a8683f; background: #4a1528; --ink: #33241c; --faint-ink: #6b5443; --rule: #c9b28c; }
+.book footer { position: sticky; bottom: 0; margin: 0; padding: 0.6rem 0; background: #4a1528; }
+p { margin: 0; }
+
+.cover { display: grid; justify-items: center; gap: 0.2rem; padding: 1.1rem 0.5rem 0; text-align: center; --token: 2.4rem; }
+.cover h2 { margin: 0; font-size: 1.9rem; color: #ffdf9e; }
+.cover p { font: italic 0.95rem var(--font-heading); color: #e9c6b4; }
+
+.spread {
+  display: grid;
+  grid-template-columns: 1fr 1fr;
+  border-radius: 0.4rem;
+  color: var(--ink);
+  background: linear-gradient(90deg, #0000 45%, #5a3a1a30 49.7%, #5a3a1a70 50%, #5a3a1a30 50.3%, #0000 55%), #f6ecd6;
+  box-shadow: 0 2px 0 #d9c9a5, 0 4px 0 #b5a27c;
+}
+
+.life { display: flex; flex-direction: column; gap: 0.6rem; min-width: 0; padding: 1.2rem 1.7rem; font-family: var(--font-heading); --own-ink: color-mix(in srgb, var(--tint) 36%, #1d1010); }
+.heading { display: flex; align-items: center; gap: 0.7rem; padding-bottom: 0.6rem; border-bottom: 3px double var(--rule); }
+.heading :global(.portrait) { width: 3.2rem; height: 3.2rem; box-shadow: 0 0 0 3px var(--tint), 0 0 0 4px var(--own-ink); }
+h3 { flex: 1; margin: 0; font: 700 1.25rem/1.15 var(--font-heading); color: var(--own-ink); }
+h3 small { display: block; font: italic 0.9rem var(--font-heading); color: var(--faint-ink); }
+.count { padding: 0.1rem 0.6rem; border-radius: 1rem; white-space: nowrap; color: var(--own-ink); background: color-mix(in srgb, var(--tint) 35%, #0000); }
+
+ol { display: grid; gap: 0.5rem; margin: 0; padding: 0 0 0 1.3rem; }
+ol li { margin: 0; font-size: 1rem; line-height: 1.35; }
+ol li::marker { font-style: italic; color: var(--faint-ink); }
+.blank { min-height: 1.35em; border-bottom: 1px dotted #a58c66; }
+
+.tally { display: grid; grid-template-columns: repeat(6, 1fr); gap: 0.6rem 0.2rem; margin: 0; padding: 0; list-style: none; }
+.tally li { display: grid; justify-items: center; margin: 0; font-size: 0.75rem; text-align: center; }
+.tally span { margin-top: 0.2rem; color: var(--muted-foreground); }
+.tally b { font-size: 0.9rem; color: var(--tint); }
+
+@media (max-width: 44rem) {
+  .book { padding-inline: 0.5rem; }
+  .spread { grid-template-columns: 1fr; background: linear-gradient(90deg, #5a3a1a50, #0000 0.9rem), #f6ecd6; }
+  .life { padding: 1.1rem 0.9rem 1.1rem 1.1rem; }
+  .cover h2 { font-size: 1.5rem; }
+  .tally { grid-template-columns: repeat(3, 1fr); }
+}
