@@ -20,10 +20,12 @@ pub live night = Night.from_seed(@seed)
 // A tab keeps no copy of the moves, so it can't save stale ones over another tab's.
 pub live turns = turns_from(@night.dusk, @saved.value.moves_of(@seed))
 pub live market = market_after(@night.dusk, @turns)
-pub live endings_found = @collection.value
 pub live nights_begun = @saved.value.nights_begun()
 pub live book = @saved_book.value
 pub live picked_up = @book.picked_up(@seed)
+
+// It's the book that keeps the tenth ending, so an older page can still read the collection.
+pub live endings_found = @collection.value + if @book.is_full() { [Ending.who_you_met] } else { [] }
 
 // A reload then comes back to this night, whichever one another tab has played since.
 task keep_seed_in_address {

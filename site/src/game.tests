@@ -55,7 +55,7 @@ test "endings are kept from night to night, and each counts once" {
   tab.reload()
   tab.click("Night 1")
   expect tab.texts(css(".found")) == ["In Circulation", "Still Owing"]
-  expect tab.is_visible("You’ve found 2 of 9 endings.")
+  expect tab.is_visible("You’ve found 2 of 10 endings.")
 }
 
 test "a move in a tab that was left open doesn't undo the turns played in another" {

@@ -115,3 +115,9 @@ pub fn read_diary(tab: BrowserTab) -> List<Text> {
   tab.click("Close")
   passages
 }
+
+// Saves a book that has these counts, in the order of `Seller.all`, and these last pages.
+pub fn store_book(tab: BrowserTab, told: [Int], last_pages: [Seller]) {
+  pages = json.encode(last_pages.map(seller => "{seller.name}"))
+  tab.store(:local, "book", "\{\"told\":{json.encode(told.map(n => n))},\"last_pages\":{pages}}")
+}

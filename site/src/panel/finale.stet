@@ -6,9 +6,10 @@ import ../picture/coin { Token }
 import ../picture/people { Portrait }
 import ../rules/market { Market }
 import ../rules/night { Seed, last_seed }
-import ./keepsake { OpenBook, Tally }
+import ./keepsake { OpenBook, Tally, TenthEnding }
 import ./nights { Collection }
 import ../words/endings { Ending, endings_of, epilogue }
+import ../words/lives
 
 // This takes the forecast's place in the panel, and opens the ending as it appears.
 pub view Closing(market: Market) {
@@ -32,6 +33,7 @@ fn next_night() -> Seed {
 
 view Finale(reached: [Ending], on.close) {
   var is_book_open = false
+  bookmark = game.book.bookmark(game.seed)
 
   <dialog.Dialog aria-label="How the night ended" on.close={on.close()}>
     for ending in reached {
@@ -48,6 +50,13 @@ view Finale(reached: [Ending], on.close) {
         </article>
       }
     }
+    for seller in bookmark.pages_earned {
+      <article class="meanwhile earned of-{seller.name}">
+        <Portrait seller={seller}/>
+        <div><h3>"You’ve earned {seller.title}’s last page"</h3><p>{lives.last_page(seller)}</p></div>
+      </article>
+    }
+    if bookmark.filled_the_book { <TenthEnding/> }
     <section class="in-the-book">
       <Tally/>
       <button class="small" on.click={@is_book_open = true}>"Open the book"</button>

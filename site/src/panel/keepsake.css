@@ -28,6 +28,21 @@ ol li { margin: 0; font-size: 1rem; line-height: 1.35; }
 ol li::marker { font-style: italic; color: var(--faint-ink); }
 .blank { min-height: 1.35em; border-bottom: 1px dotted #a58c66; }
 
+/* A favor is a slip of the night pasted in, since neon doesn't show on paper. */
+.favor { display: flex; flex-wrap: wrap; align-items: center; gap: 0.5rem 0.6rem; margin-top: 0.3rem; padding: 0.6rem 0.8rem; border-radius: 0.5rem; color: var(--foreground); background: var(--popover); }
+.favor p { flex: 1 1 9rem; font-size: 0.95rem; line-height: 1.25; }
+.favor b { color: var(--tint); }
+
+.last-page { padding: 0.7rem 0.9rem; border: 1px solid var(--rule); background: #fffaf0; box-shadow: 0 2px 5px #5a3a1a30; }
+h4 { margin: 0 0 0.2rem; font: 700 0.75rem var(--font-heading); letter-spacing: 0.12em; text-align: center; text-transform: uppercase; color: var(--own-ink); }
+.last-page p { font-size: 1rem; font-style: italic; line-height: 1.4; }
+
+.tenth-ending { display: grid; justify-items: center; gap: 0.5rem; margin-top: 0.8rem; padding: 1.1rem; border: 1px solid var(--long); border-radius: 0.7rem; text-align: center; background: radial-gradient(at top, #8f3468, #2c1d55 75%); }
+.tenth-ending h3 { font-size: 1.6rem; font-style: italic; color: #ffdf9e; }
+.tenth-ending p { max-width: 38rem; font: 1.05rem/1.4 var(--font-heading); }
+.company { display: flex; flex-wrap: wrap; justify-content: center; }
+.company :global(.portrait) { margin-inline: -0.2rem; box-shadow: 0 0 0 1.5px var(--long); }
+
 .tally { display: grid; grid-template-columns: repeat(6, 1fr); gap: 0.6rem 0.2rem; margin: 0; padding: 0; list-style: none; }
 .tally li { display: grid; justify-items: center; margin: 0; font-size: 0.75rem; text-align: center; }
 .tally span { margin-top: 0.2rem; color: var(--muted-foreground); }

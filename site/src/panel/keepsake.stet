@@ -2,9 +2,11 @@
 import widgets/dialog
 import ../game
 import ../picture/coin { Token }
+import ../picture/neon
 import ../picture/people { Portrait }
-import ../rules/book { confidence_count }
+import ../rules/book { confidence_count, favor }
 import ../rules/cast { Seller }
+import ../words/endings { Ending, epilogue }
 import ../words/lives
 
 pub view OpenBook(on.close) {
@@ -17,6 +19,7 @@ pub view OpenBook(on.close) {
     <div class="spread">
       for seller in Seller.all { <Life seller={seller}/> }
     </div>
+    if game.book.is_full() { <TenthEnding/> }
     <footer><button on.click={on.close()}>"Close"</button></footer>
   </dialog.Dialog>
 }
@@ -39,7 +42,33 @@ view Life(seller: Seller) {
         }
       }
     </ol>
+    if game.book.has_heard_all(seller) { <Favor seller={seller}/> }
+    if game.book.has_page(seller) {
+      <div class="last-page"><h4>"The last page"</h4><p>{lives.last_page(seller)}</p></div>
+    }
   </section>
+}
+
+view Favor(seller: Seller) {
+  <div class="favor">
+    <neon.Icon good={favor(seller)}/>
+    <p>
+      <b>
+        if game.book.has_page(seller) { "A favor done: " } else { "A favor: " }
+      </b>
+      "sell {seller.title} {favor(seller).noun}, and win the night."
+    </p>
+  </div>
+}
+
+pub view TenthEnding() {
+  <article class="tenth-ending">
+    <div class="company">
+      for seller in Seller.all { <Portrait seller={seller}/> }
+    </div>
+    <h3>{Ending.who_you_met.title}</h3>
+    <p>{epilogue(:who_you_met)}</p>
+  </article>
 }
 
 // The six counts at a glance.

@@ -1,5 +1,5 @@
 import test_tabs { BrowserTab, css, open_tab }
-import ../playing { open_night, play_moves, read_diary, wait_turns }
+import ../playing { open_night, play_moves, read_diary, store_book, wait_turns }
 import ../rules/coins { Coins }
 import ../rules/market { Move }
 import ../rules/samples { limes_for_five, limes_for_ten, night_1_win, night_2_win, night_3_win }
@@ -43,6 +43,7 @@ test "a night's confidences go into the book with the move that ends it" {
   expect read_book(tab, ".of-noi .heard") == lives.confidences(:noi)[..3]
   expect read_book(tab, ".of-daeng .heard") == lives.confidences(:daeng)[..1]
   expect read_book(tab, ".blank").size == 26 and read_book(tab, ".portrait").size == 6
+  expect read_book(tab, ".favor") == [] and tab.is_visible("You’ve found 2 of 10 endings.")
 }
 
 test "the next night tells the next confidences, and taking back a win takes none from the book" {
@@ -57,7 +58,7 @@ test "the next night tells the next confidences, and taking back a win takes non
   expect says(tab, "The cutting fruited this year") and counts(tab) == "3 1 0 0 0 0"
 
   play_moves(tab, [limes_for_ten])
-  expect counts(tab) == "5 1 1 0 0 0"
+  expect counts(tab) == "5 1 1 0 0 0" and read_book(tab, ".last-page") == []
   take_back(tab, 1)
   expect counts(tab) == "5 1 1 0 0 0"
   play_moves(tab, [limes_for_ten])
@@ -80,6 +81,7 @@ test "after her last confidence Noi makes small talk, which the next night takes
   set_time_limit(2m)
   tab = hear_all_of_noi()
   expect says(tab, "Roll a lime before you cut it") and counts(tab) == "6 1 1 0 0 1"
+  expect read_book(tab, ".favor p") == ["A favor: sell Auntie Noi a pineapple, and win the night."]
   tab.click("Look around")
   expect read_diary(tab)[4].contains("The land was sold that same spring")
 
@@ -136,4 +138,89 @@ test "a night that's lost goes into the book too, even where nothing can be save
   tab.click("Try this night again")
   play_moves(tab, night_1_win[..1])
   expect says(tab, "the night bus")
+}
+
+fn endings_shown(tab: BrowserTab) -> List<Text> { tab.texts(css("dialog h2, dialog h3")) }
+
+const night_13_win: List<Move> = [
+  :buy(:pineapple, Coins { fives: 1, twos: 1 }),
+  :sell(:pineapple),
+  limes_for_ten,
+  :buy(:mango, Coins { tens: 1 }),
+]
+
+test "a favor earns its page in a night that's won, and not in one that's lost" {
+  set_time_limit(3m)
+  tab = hear_all_of_noi()
+  tab.visit("/?night=13")
+  play_moves(tab, night_13_win[..3])
+  wait_turns(tab, 15)
+  expect counts(tab) == "6 2 1 0 0 1" and read_book(tab, ".last-page") == []
+  expect tab.count(css(".earned")) == 0
+
+  take_back(tab, 15)
+  play_moves(tab, night_13_win[3..])
+  expect counts(tab) == "6 2 1 0 0 1"
+  expect read_book(tab, ".last-page p") == [lives.last_page(:noi)]
+  tab.reload()
+  expect tab.texts(css(".earned h3")) == ["You’ve earned Auntie Noi’s last page"]
+
+  take_back(tab, 1)
+  play_moves(tab, night_13_win[3..])
+  expect tab.count(css(".earned")) == 0 and read_book(tab, ".last-page").size == 1
+}
+
+test "a favor earns nothing until the confidences are in, and an earlier win doesn't count" {
+  set_time_limit(2m)
+  tab = open_night(13)
+  win(tab, 13, night_13_win)
+  expect counts(tab) == "2 1 0 0 0 0" and read_book(tab, ".last-page") == []
+  win(tab, 2, night_2_win)
+  win(tab, 3, night_3_win)
+  tab.visit("/?night=13")
+  expect counts(tab) == "6 2 1 0 0 0" and read_book(tab, ".last-page") == []
+  expect tab.count(css(".earned")) == 0
+}
+
+test "the confidences of the winning night count toward its page" {
+  set_time_limit(2m)
+  (tab, noi) = (open_night(13), each(3, 4))
+  store_book(tab, [noi, 0, 0, 0, 0, 0], [])
+  play_moves(tab, night_13_win)
+  expect tab.count(css(".earned")) == if noi == 4 { 1 } else { 0 }
+}
+
+test "the win that earns the sixth page brings the tenth ending, and no later win does" {
+  set_time_limit(2m)
+  tab = open_night(21)
+  store_book(tab, [6, 6, 6, 3, 6, 3], [:noi, :daeng, :heng, :mali, :lek])
+  expect read_book(tab, ".tenth-ending") == [] and read_book(tab, ".blank") == []
+  lantern = Move.buy(:lantern, Coins { fives: 1, twos: 1, ones: 1 })
+  play_moves(tab, [lantern])
+  expect says(tab, "Keep it out of the wet.")
+  play_moves(tab, [:sell(:lantern), limes_for_ten])
+  expect says(tab, "Roll a lime before you cut it")
+  play_moves(tab, [limes_for_ten])
+  expect says(tab, "You again.")
+  expect endings_shown(tab)
+    == ["Correct Change", "An Open Secret", "You’ve earned Somchai’s last page", "Who You Met"]
+  expect tab.texts(css(".found")) == ["Correct Change", "An Open Secret", "Who You Met"]
+
+  win(tab, 13, night_13_win)
+  expect endings_shown(tab) == ["Correct Change", "Still Owing"]
+  expect read_book(tab, ".tenth-ending h3") == ["Who You Met"]
+  expect read_book(tab, ".last-page p") == Seller.all.map(seller => "{lives.last_page(seller)}")
+}
+
+test "each seller's favor is the sale that she'd like" {
+  tab = open_night(1)
+  store_book(tab, [6, 6, 6, 3, 6, 3], [:lek])
+  expect read_book(tab, ".favor p") == [
+    "A favor: sell Auntie Noi a pineapple, and win the night.",
+    "A favor: sell Madam Daeng a mango, and win the night.",
+    "A favor: sell Old Heng a candle, and win the night.",
+    "A favor: sell Somchai a lantern, and win the night.",
+    "A favor: sell Mali a pomelo, and win the night.",
+    "A favor done: sell Little Lek noodles, and win the night.",
+  ]
 }

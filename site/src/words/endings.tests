@@ -42,7 +42,7 @@ const sinking: List<Move> = [
   :buy(:limes, Coins { twenties: 1 }),
 ]
 
-test "all nine endings can be reached on a night that's really dealt" {
+test "the nine endings that need no book can all be reached on a night that's really dealt" {
   dusk = Night.from_seed(3).dusk
   var reached = Set<Ending>()
   for moves in List.filled_by(300, whim => careless_night(dusk, whim)) + [sinking] {

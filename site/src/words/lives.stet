@@ -104,6 +104,16 @@ fn small_talk(seller: Seller) -> List<Text> {
   }
 }
 
+// Grandmother writes these herself, once a seller's favor has been done.
+pub table last_page(seller: Seller) -> Str {
+  :noi     => "Noi kept the pineapple three days, and then rowed it back to complain. It had been cut toward the thumb, she said, and she took the knife away to show how. There was a hospital receipt to discuss, too. They got to it by morning. Daeng’s hair has been right ever since."
+  :daeng   => "Daeng planted the stone in one of the eleven jars. It stands at her prow, four leaves high, and she tells customers that it’s an orchard. She still pays for limes with her biggest coin, but now she stays while it’s counted, and sometimes for some hours after."
+  :heng    => "By candlelight Heng saw what he had missed for years: there’s writing on the back of the photograph. The flood left one line of it. It says, “Serve to company.” He has put a second stool by the stove. The broth, I’m told, is no longer short of anything."
+  :somchai => "Somchai looked at his name until the candle burned down, and then lit another. He has plenty. On the ninth night he gave the speech, all six years of it, and it came to four words. I won’t write them here. She had put them down in her accounts long ago, as owing."
+  :mali    => "Mali peeled the pomelo in one piece, which took until dawn, and dried the rind, and put a light in it. It’s the only lantern of hers with no word inside. She says that she has taken to saying it aloud instead, and that he answers to it."
+  :lek     => "Lek finished his sum, and took it to Old Heng, who said that it was wrong and he’d better stay to supper and go over it. At New Year the night bus came in, and his mother got off. The manager showed her the books, which balanced. Then he was eleven for a while."
+}
+
 pub table on_buying(good: Good) -> Str {
   :limes     => "He squeezes one into the pot, tastes, and shuts his eyes. “Closer,” he says."
   :mango     => "She bites it to find fault, and stops. “This is Mother’s tree,” she says. “That’s impossible. This is Mother’s tree.”"
