@@ -53,7 +53,9 @@ view Finale(reached: [Ending], on.close) {
     for seller in bookmark.pages_earned {
       <article class="meanwhile earned of-{seller.name}">
         <Portrait seller={seller}/>
-        <div><h3>"You’ve earned {seller.title}’s last page"</h3><p>{lives.last_page(seller)}</p></div>
+        <div>
+          <h3>"You’ve earned {seller.title}’s last page"</h3><p>{lives.last_page(seller)}</p>
+        </div>
       </article>
     }
     if bookmark.filled_the_book { <TenthEnding/> }

@@ -67,7 +67,9 @@ pub fn Book.picked_up(self, night: Seed) -> Told { @bookmark(night).picked_up }
 // This is for a night's first turn.
 pub fn Book.pick_up(edit self, night: Seed) {
   claim @picked_up(night) == @told and @told == old @told and @last_pages == old @last_pages
-  claim every other: Seed { other == night or @bookmark(other) == (old self).bookmark(other) }
+  claim every other: Seed {
+    other == night or @bookmark(other) == (old self).bookmark(other)
+  }
 
   @bookmarks[night] = Bookmark { picked_up: @told }
 }
@@ -76,8 +78,10 @@ pub fn Book.pick_up(edit self, night: Seed) {
 pub fn Book.write_up(edit self, night: Seed, end: Market) {
   // For each seller it keeps the furthest that has been reached.
   claim every seller: Seller {
-    @told[Int(seller)]
-      == max(old @told[Int(seller)], (old self).picked_up(night)[Int(seller)] + purchases(seller, end))
+    @told[Int(seller)] == max(
+      old @told[Int(seller)],
+      (old self).picked_up(night)[Int(seller)] + purchases(seller, end),
+    )
   }
 
   // It loses no confidence, and gains no more than there were purchases to tell them.
@@ -90,16 +94,23 @@ pub fn Book.write_up(edit self, night: Seed, end: Market) {
 
   // It keeps its pages, and gains just those whose favors were done in a win.
   claim every seller: Seller {
-    @has_page(seller) == ((old self).has_page(seller) or (end.outcome() == :won and end.has_sold(favor(seller)) and @heard(seller) == confidence_count(seller)))
+    @has_page(seller)
+      == ((old self).has_page(seller)
+        or (end.outcome() == :won
+          and end.has_sold(favor(seller))
+          and @heard(seller) == confidence_count(seller)))
   }
 
   // The ending tells of just what's new, and no other night's ending changes.
   claim every seller: Seller {
-    @bookmark(night).pages_earned.has(seller) == (@has_page(seller) and not (old self).has_page(seller))
+    @bookmark(night).pages_earned.has(seller)
+      == (@has_page(seller) and not (old self).has_page(seller))
   }
 
   claim @bookmark(night).filled_the_book == (@is_full() and not (old self).is_full())
-  claim every other: Seed { other == night or @bookmark(other) == (old self).bookmark(other) }
+  claim every other: Seed {
+    other == night or @bookmark(other) == (old self).bookmark(other)
+  }
 
   (picked_up, was_full) = (@picked_up(night), @is_full())
   for seller in Seller.all {

@@ -1,9 +1,10 @@
-// Looks for a way to win. It keeps only the likeliest markets at each turn, so it can miss a way
-// that exists, and what it finds may not be the shortest.
+// Looks for a way to win, if need be with a sale made. It keeps only the likeliest markets at each
+// turn, so it can miss a way that exists, and what it finds may not be the shortest.
 import ./cast { Good, Seller }
 import ./change { fewest }
 import ./coins { Coin, Coins }
 import ./market { Market, Move }
+import ./setting { turns_in_night }
 import ./terms
 
 // A quick search tries only the likeliest payments. A thorough one tries every move, and drops no
@@ -14,7 +15,11 @@ pub type Care = quick | thorough
 const quick_width = 24
 const thorough_width = 200
 
-data Line { market: Market, moves: List<Move>, effort: Int }
+// Each deal that a sale still takes counts as much as a plain 2 that's in the way.
+const effort_per_step = 12
+
+// `steps` is how many deals it would still take to make the sale.
+data Line { market: Market, moves: List<Move>, effort: Int = 0, steps: Int = 0 }
 
 // The market after one move, or none if it's refused.
 fn after(take market: Market, move: Move) -> Market? {
@@ -36,8 +41,12 @@ proof fn stays_refused(start: Market, moves: [Move], played: Int) {
 }
 
 // Whether every one of the moves is allowed, and they leave the coin with the hole in your purse.
-pub fn wins(dusk: Market, moves: [Move]) -> Bool {
-  claim result == (replayed(dusk, moves) is some(end) and end.outcome() == :won)
+// If there's a `sale`, that good has to have been sold too.
+pub fn wins(dusk: Market, moves: [Move], sale: Good? = none) -> Bool {
+  claim result
+    == (replayed(dusk, moves) is some(end)
+      and end.outcome() == :won
+      and if sale is some(good) { end.has_sold(good) } else { true })
 
   var market = copy dusk
   for played, move in moves {
@@ -49,24 +58,35 @@ pub fn wins(dusk: Market, moves: [Move]) -> Bool {
     }
   }
 
-  market.purse().has(:holed)
+  market.purse().has(:holed) and sale_left(sale, market) is none
 }
 
-pub fn find_win(start: Market) -> List<Move>? {
-  if look_for_win(start, :quick) is some(plan) { plan } else { look_for_win(start, :thorough) }
+// The sale that's still to be made, if there is one.
+fn sale_left(sale: Good?, market: Market) -> Good? {
+  if market.has_sold(try sale) { none } else { sale }
 }
 
-pub fn look_for_win(start: Market, care: Care) -> List<Move>? {
-  var lines: List<Line> = [Line { market: start, moves: [], effort: 0 }]
+pub fn find_win(start: Market, sale: Good? = none) -> List<Move>? {
+  if look_for_win(start, :quick, sale: sale) is some(plan) { return plan }
+  look_for_win(start, :thorough, sale: sale)
+}
+
+pub fn look_for_win(start: Market, care: Care, sale: Good? = none) -> List<Move>? {
+  var lines: List<Line> = [Line { market: start, moves: [] }]
   while not lines.is_empty() {
     var next = List<Line>()
     for line in lines {
       for move in moves_to_try(line.market, care) {
         var market = copy line.market
         _ = market.play(move) catch _ { continue }
-        if market.outcome() == :won { return without_detours(start, line.moves + [move]) }
+        steps = steps_to(sale, market) else continue
+        if market.outcome() == :won and steps == 0 {
+          return without_detours(start, line.moves + [move], sale)
+        }
+
         if market.outcome() is not none { continue }
-        next.push(Line { effort: effort_left(market), moves: line.moves + [move], market })
+        effort = effort_left(market) + effort_per_step * steps
+        next.push(Line { effort, steps, moves: line.moves + [move], market })
       }
     }
 
@@ -77,15 +97,34 @@ pub fn look_for_win(start: Market, care: Care) -> List<Move>? {
   none
 }
 
+// How many deals the sale still takes. It's none if the boats won't come within reach in time to
+// make them and leave a turn for the coin.
+fn steps_to(sale: Good?, market: Market) -> Int? {
+  good = sale_left(sale, market) else return 0
+  calls: List<Seller> = if market.in_basket(good) > 0 {
+    [good.buyer]
+  } else {
+    [good.seller, good.buyer]
+  }
+
+  var made = 0
+  for time in market.time..turns_in_night - 1 {
+    if market.setting.range(:you, :seller(calls[made]), time) != :too_far { made += 1 }
+    if made == calls.size { return made }
+  }
+
+  none
+}
+
 // Waits in place of any move, or pair of moves, that the win doesn't need.
-fn without_detours(start: Market, take moves: List<Move>) -> List<Move> {
+fn without_detours(start: Market, take moves: List<Move>, sale: Good?) -> List<Move> {
   for first in 0..moves.size {
     for second in first..moves.size {
       if moves[first] == :wait or moves[second] == :wait { continue }
       var simpler = copy moves
       simpler[first] = :wait
       simpler[second] = :wait
-      if wins(start, simpler) { return without_detours(start, simpler) }
+      if wins(start, simpler, sale: sale) { return without_detours(start, simpler, sale) }
     }
   }
 
@@ -94,9 +133,9 @@ fn without_detours(start: Market, take moves: List<Move>) -> List<Move> {
 
 // Lines that leave you and the holder with the same coins count as one, to keep the beam varied.
 fn most_varied(take lines: List<Line>) -> List<Line> {
-  var seen = Set<(Coins, Coins)>(), kept = List<Line>()
+  var seen = Set<(Coins, Coins, Int)>(), kept = List<Line>()
   for line in take lines {
-    position = (line.market.purse(), holders_tin(line.market))
+    position = (line.market.purse(), holders_tin(line.market), line.steps)
     if seen.has(position) or kept.size == quick_width { continue }
     seen.add(position)
     kept.push(line)

@@ -1,5 +1,5 @@
 import ./night { Night }
-import ./samples { careless_night, sample_market }
+import ./samples { careless_night, limes_for_five, sample_market }
 
 test "a plan wins only if all of its moves are allowed, and the coin ends in your purse" {
   dusk = sample_market(Coins { fives: 2 }, [(:noi, Coins { twos: 1, holed: 1 })])
@@ -17,8 +17,10 @@ test "a plan that sinks the coin doesn't win" {
 }
 
 // This tries each handful from the purse on each good and coin, and lets the market refuse it.
-fn can_win_within(turns: Int, market: Market) -> Bool {
-  if market.outcome() is not none or turns == 0 { return market.outcome() == :won }
+fn can_win_within(turns: Int, market: Market, sale: Good? = none) -> Bool {
+  if market.outcome() is not none or turns == 0 {
+    return market.outcome() == :won and (sale.map(good => market.has_sold(good)) else true)
+  }
 
   var hands = Set.of([Coins {}])
   for coin in market.purse().list() {
@@ -36,7 +38,8 @@ fn can_win_within(turns: Int, market: Market) -> Bool {
     }
   }
 
-  moves.keys().any(move => after(market, move) is some(next) and can_win_within(turns - 1, next))
+  moves.keys()
+    .any(move => after(market, move) is some(next) and can_win_within(turns - 1, next, sale: sale))
 }
 
 test "wherever careless play has led, a win that's three turns away is never missed" {
@@ -58,4 +61,44 @@ test "wherever careless play has led, a win that's three turns away is never mis
   }
 
   expect stumped > 100
+}
+
+test "a plan wins with a sale only if that good was sold, before the plan or in it" {
+  tins = [(Seller.noi, Coins { twos: 1, holed: 1 }), (Seller.heng, Coins { fives: 1 })]
+  dusk = sample_market(Coins { fives: 2 }, tins)
+  plan: List<Move> = [limes_for_five, :sell(:limes), limes_for_five]
+  expect wins(dusk, plan, sale: :limes) and not wins(dusk, plan, sale: :mango)
+  expect not wins(dusk, [limes_for_five, limes_for_five], sale: :limes)
+  expect not wins(dusk, plan[..2], sale: :limes)
+
+  var market = copy dusk
+  for move in plan[..2] { _ = market.play(move) }
+  expect wins(market, plan[2..], sale: :limes)
+}
+
+test "a win with a sale that's three turns away is never missed either" {
+  set_time_limit(8m)
+  var found = 0, stumped = 0
+  for seed in 1..=40 {
+    night = Night.from_seed(seed)
+    for good in Good.all {
+      // The last turns of a plan are near a win, with goods still to sell and little time for it.
+      plan = look_for_win(night.dusk, :quick, sale: good) else continue
+      expect wins(night.dusk, plan, sale: good)
+      if plan.size < 16 { continue }
+      var market = copy night.dusk
+      for move in plan[..plan.size - 3] { _ = market.play(move) }
+      for sale in Good.all {
+        if find_win(market, sale: sale) is some(rest) {
+          if not market.has_sold(sale) { found += 1 }
+          expect wins(market, rest, sale: sale)
+        } else {
+          stumped += 1
+          expect not can_win_within(3, market, sale: sale)
+        }
+      }
+    }
+  }
+
+  expect found > 20 and stumped > 100
 }

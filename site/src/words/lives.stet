@@ -1,4 +1,5 @@
-// What the sellers say. Each purchase tells a confidence, or small talk once those have all been told.
+// What the sellers say. Each purchase tells a confidence, or small talk once those have all been
+// told.
 import ../rules/cast { Good, Seller }
 import ../rules/market { Topic }
 
