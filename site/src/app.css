@@ -1,6 +1,6 @@
 main {
   display: grid;
-  grid-template: "header panel" auto "hours panel" auto "stage panel" minmax(0, 1fr) "tale panel" auto / minmax(0, 1fr) 24.5rem;
+  grid-template: "header panel" auto "hours panel" auto "promise panel" auto "stage panel" minmax(0, 1fr) "tale panel" auto / minmax(0, 1fr) 24.5rem;
   height: 100dvh;
   min-height: 34rem;
 }
@@ -37,7 +37,7 @@ aside {
 aside > :global(:not(.buttons) button) { scroll-margin-bottom: 5rem; }
 
 @media (max-width: 56rem) {
-  main { grid-template: "header" "hours" "stage" "tale" "panel" / minmax(0, 1fr); height: auto; }
+  main { grid-template: "header" "hours" "promise" "stage" "tale" "panel" / minmax(0, 1fr); height: auto; }
 
   /* The hours scroll into view with the picture, as far as there's room for them. */
   .stage { --height: calc(100vw * 2 / 3 + 2rem); height: var(--height); scroll-margin-top: clamp(0px, 100svh - var(--height), 9rem); }

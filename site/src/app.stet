@@ -13,6 +13,7 @@ import ./panel/help { Help }
 import ./panel/hours { Hours, Timetable }
 import ./panel/keepsake { OpenBook }
 import ./panel/nights { Nights }
+import ./panel/promise { Promised }
 import ./panel/stall { Stall }
 import ./panel/tale { Diary, Tale }
 import ./picture/scene { Scene }
@@ -54,6 +55,9 @@ view Page() {
   <main class="dark" on.keydown={press(event)}>
     <Masthead/>
     <Hours market={playback.shown} on.open={@sheet = :timetable}/>
+    if game.promise is some(promised) {
+      <Promised seller={promised.seller} market={playback.shown}/>
+    }
     <div id="stage" class="stage">
       <Zoomable label="The canal" most={3.0} fills={true}>
         <Scene

@@ -3,6 +3,7 @@ import ./advice
 import ./draft { Offer }
 import ./game
 import ./playback
+import ./rules/cast { Seller }
 import ./rules/market { Move }
 import ./rules/night { Seed }
 
@@ -24,6 +25,14 @@ pub fn carry_on(seed: Seed) {
 pub fn start(seed: Seed) {
   carry_on(seed)
   game.return_to_dusk()
+}
+
+// Returns false if there's no night to promise it for.
+pub fn promise_favor(seller: Seller) -> Bool {
+  seed = game.promise_favor(seller) else return false
+  start(seed)
+  Window.scroll_into_view("stage")
+  true
 }
 
 pub fn choose(offer: Offer) {

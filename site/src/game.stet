@@ -3,16 +3,19 @@
 import router
 import storage
 import ./rules/book { Book }
+import ./rules/cast { Seller }
 import ./rules/market { Market, Move, Turn }
 import ./rules/night { Night, Seed }
 import ./rules/progress { Progress }
+import ./rules/promises { Promise, find_night }
 import ./words/endings { Ending, endings_of }
 
 live saved = storage.slot("progress", Progress {})
 live collection = storage.slot("endings", List<Ending>())
 
-// This has a slot of its own, which a tab that still runs an older page can't write over.
+// These have slots of their own, which a tab that still runs an older page can't write over.
 live saved_book = storage.slot("book", Book())
+live saved_promises = storage.slot("promises", Map<Seed, Promise>())
 
 pub var seed: Seed = seed_in_address() else @saved.value.seed
 pub live night = Night.from_seed(@seed)
@@ -23,6 +26,7 @@ pub live market = market_after(@night.dusk, @turns)
 pub live nights_begun = @saved.value.nights_begun()
 pub live book = @saved_book.value
 pub live picked_up = @book.picked_up(@seed)
+pub live promise = @saved_promises.value.get(@seed)
 
 // It's the book that keeps the tenth ending, so an older page can still read the collection.
 pub live endings_found = @collection.value + if @book.is_full() { [Ending.who_you_met] } else { [] }
@@ -58,6 +62,14 @@ fn market_after(take replayed: Market, played: [Turn]) -> Market {
 pub fn open(chosen: Seed) { @seed = chosen }
 
 pub fn return_to_dusk() { save([]) }
+
+// Returns the night that the favor is now promised for, or none if there's no such night.
+pub fn promise_favor(seller: Seller) -> Seed? {
+  taken = Set.of(@nights_begun + @saved_promises.value.keys())
+  (number, made) = try find_night(seller, @seed, taken)
+  @saved_promises.change(all => if not all.has(number) { all[number] = made })
+  number
+}
 
 // Returns none if the move is refused.
 pub fn play(move: Move) -> Turn? {

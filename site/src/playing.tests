@@ -121,3 +121,10 @@ pub fn store_book(tab: BrowserTab, told: [Int], last_pages: [Seller]) {
   pages = json.encode(last_pages.map(seller => "{seller.name}"))
   tab.store(:local, "book", "\{\"told\":{json.encode(told.map(n => n))},\"last_pages\":{pages}}")
 }
+
+// Saves a book with every confidence, and promises this seller's favor from it.
+pub fn promise_favor(tab: BrowserTab, seller: Seller) {
+  store_book(tab, [6, 6, 6, 3, 6, 3], [])
+  tab.click("Book")
+  tab.click(css(".life.of-{seller.name} button"))
+}

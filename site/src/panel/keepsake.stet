@@ -1,5 +1,6 @@
 // Grandmother's book, as you read it.
 import widgets/dialog
+import ../commands
 import ../game
 import ../picture/coin { Token }
 import ../picture/neon
@@ -17,7 +18,7 @@ pub view OpenBook(on.close) {
       <p>"What you’re told on the water, she writes down when the night is over."</p>
     </div>
     <div class="spread">
-      for seller in Seller.all { <Life seller={seller}/> }
+      for seller in Seller.all { <Life seller={seller} on.promise={on.close()}/> }
     </div>
     if game.book.is_full() { <TenthEnding/> }
     <footer><button on.click={on.close()}>"Close"</button></footer>
@@ -26,7 +27,7 @@ pub view OpenBook(on.close) {
 
 fn count_of(seller: Seller) -> Text { "{game.book.heard(seller)} of {confidence_count(seller)}" }
 
-view Life(seller: Seller) {
+view Life(seller: Seller, on.promise) {
   <section class="life of-{seller.name}" aria-label={seller.title}>
     <div class="heading">
       <Portrait seller={seller}/>
@@ -42,14 +43,20 @@ view Life(seller: Seller) {
         }
       }
     </ol>
-    if game.book.has_heard_all(seller) { <Favor seller={seller}/> }
+    if game.book.has_heard_all(seller) { <Favor seller={seller} on.promise={on.promise()}/> }
     if game.book.has_page(seller) {
       <div class="last-page"><h4>"The last page"</h4><p>{lives.last_page(seller)}</p></div>
     }
   </section>
 }
 
-view Favor(seller: Seller) {
+view Favor(seller: Seller, on.promise) {
+  var has_no_night = false
+
+  fn promise_it() {
+    if commands.promise_favor(seller) { on.promise() } else { @has_no_night = true }
+  }
+
   <div class="favor">
     <neon.Icon good={favor(seller)}/>
     <p>
@@ -58,6 +65,14 @@ view Favor(seller: Seller) {
       </b>
       "sell {seller.title} {favor(seller).noun}, and win the night."
     </p>
+    if not game.book.has_page(seller) {
+      <button class="primary small" on.click={promise_it()}>"Promise it"</button>
+    }
+    if @has_no_night {
+      <p class="no-night" role="alert">
+        "There’s no night left for this promise. Each is begun or promised already, or Grandmother sees no way in it."
+      </p>
+    }
   </div>
 }
 

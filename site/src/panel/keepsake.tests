@@ -82,6 +82,7 @@ test "after her last confidence Noi makes small talk, which the next night takes
   tab = hear_all_of_noi()
   expect says(tab, "Roll a lime before you cut it") and counts(tab) == "6 1 1 0 0 1"
   expect read_book(tab, ".favor p") == ["A favor: sell Auntie Noi a pineapple, and win the night."]
+  expect read_book(tab, ".of-noi button") == ["Promise it"]
   tab.click("Look around")
   expect read_diary(tab)[4].contains("The land was sold that same spring")
 
@@ -156,12 +157,13 @@ test "a favor earns its page in a night that's won, and not in one that's lost" 
   play_moves(tab, night_13_win[..3])
   wait_turns(tab, 15)
   expect counts(tab) == "6 2 1 0 0 1" and read_book(tab, ".last-page") == []
-  expect tab.count(css(".earned")) == 0
+  expect tab.count(css(".earned")) == 0 and read_book(tab, ".favor button") == ["Promise it"]
 
   take_back(tab, 15)
   play_moves(tab, night_13_win[3..])
   expect counts(tab) == "6 2 1 0 0 1"
   expect read_book(tab, ".last-page p") == [lives.last_page(:noi)]
+  expect read_book(tab, ".favor button") == []
   tab.reload()
   expect tab.texts(css(".earned h3")) == ["You’ve earned Auntie Noi’s last page"]
 
