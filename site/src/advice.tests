@@ -1,18 +1,26 @@
-import test_tabs { BrowserTab, css }
-import ./playing { buy, open_night, skip_ahead, toss, wait_turns }
+import test_tabs { BrowserTab, css, open_tab }
+import ./playing { buy, open_night, play_moves, promise_favor, skip_ahead, toss, wait_turns }
+import ./rules/cast { Seller }
 import ./rules/night { Night }
-import ./rules/samples { careless_night }
+import ./rules/samples { careless_night, night_1_win, night_2_win, night_3_win }
 
 with test_tabs
 
 const question = "What would Grandmother do?"
 
+const only_the_coin = "“I can’t see a way to keep your promise from here, only to the coin.”"
+
+// Asks her and does as she says, and returns what she said.
+fn take_advice(tab: BrowserTab) -> List<Text> {
+  tab.click(question)
+  advice = tab.texts(css(".advice"))
+  button = tab.texts(css(".buttons .primary"))[0]
+  toss(tab, if advice.any(line => line.contains("Wait")) { "Wait" } else { button })
+  advice
+}
+
 fn follow_her(tab: BrowserTab) {
-  while tab.is_visible(question) {
-    tab.click(question)
-    button = tab.texts(css(".buttons .primary"))[0]
-    toss(tab, if tab.has_text(css(".advice"), "Wait") { "Wait" } else { button })
-  }
+  while tab.is_visible(question) { expect not take_advice(tab).has(only_the_coin) }
 }
 
 test "her advice wins a night from dusk" {
@@ -54,4 +62,74 @@ test "she sees a win on the last turn that takes two coins to pay for" {
   expect tab.count(css(".purse [aria-pressed=true]")) == 2
   toss(tab, "Toss")
   expect tab.texts(css("dialog h2")) == ["Correct Change"]
+}
+
+fn pages_earned(tab: BrowserTab) -> List<Text> { tab.texts(css(".earned h3")) }
+
+test "Noi's favor is promised from the ending, and her advice keeps it" {
+  set_time_limit(3m)
+  tab = open_night(2)
+  for (seed, moves) in [(2, night_2_win), (3, night_3_win), (1, night_1_win)] {
+    tab.visit("/?night={seed}")
+    play_moves(tab, moves)
+  }
+
+  tab.click("Open the book")
+  tab.click("Promise it")
+  expect tab.count(css("dialog")) == 0
+  tab.reload()
+  expect tab.is_visible("Night 4") and tab.is_visible("9:00 pm")
+  expect tab.is_visible("Promised: a pineapple for Auntie Noi")
+
+  var turns_since_sale = 0
+  while tab.is_visible(question) {
+    _ = take_advice(tab)
+    if turns_since_sale > 0 or tab.has_text(css(".tale"), "Hers, is it?") { turns_since_sale += 1 }
+    expect tab.count(css(".promised .tick")) == min(turns_since_sale, 1)
+  }
+
+  expect tab.is_visible("Correct Change")
+  expect pages_earned(tab) == ["You’ve earned Auntie Noi’s last page"]
+  tab.click("Look around")
+  for _ in 0..turns_since_sale { tab.click("Take back") }
+  expect tab.count(css(".promised")) == 1 and tab.count(css(".promised .tick")) == 0
+  tab.click("Book")
+  expect tab.count(css(".of-noi .last-page")) == 1
+}
+
+test "followed from dusk she keeps any promise, though a reload makes her forget her route" {
+  set_time_limit(3m)
+  seller = each(Seller.all)
+  tab = open_night(1000 * Int(seller) + 1)
+  promise_favor(tab, seller)
+  for _ in 0..3 { expect take_advice(tab).size == 1 }
+  tab.reload()
+  follow_her(tab)
+  expect pages_earned(tab) == ["You’ve earned {seller.title}’s last page"]
+}
+
+test "she finds another way to keep a promise once you've strayed from hers" {
+  set_time_limit(2m)
+  tab = open_night(12)
+  promise_favor(tab, :noi)
+  wait_turns(tab, 5)
+  follow_her(tab)
+  expect pages_earned(tab) == ["You’ve earned Auntie Noi’s last page"]
+}
+
+test "she says so when she sees only a way to the coin, and suggests that" {
+  set_time_limit(2m)
+  tab = open_night(115)
+  promise_favor(tab, :noi)
+  skip_ahead(tab, 116, careless_night(Night.from_seed(116).dusk, 116)[..17])
+  expect take_advice(tab) == [only_the_coin, "“This, child. It could be home in 1 turn.”"]
+  expect tab.is_visible("Correct Change") and pages_earned(tab) == []
+}
+
+test "advice is put away when another tab promises the night" {
+  tab = open_night(13)
+  tab.click(question)
+  expect tab.count(css(".advice")) == 1
+  promise_favor(open_tab("/?night=12"), :noi)
+  expect tab.count(css(".promised")) == 1 and tab.count(css(".advice")) == 0
 }

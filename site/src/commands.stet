@@ -9,9 +9,10 @@ import ./rules/night { Seed }
 
 pub live can_move = game.market.outcome() is none and playback.in_the_air is none
 
-// A half-made deal and a piece of advice are for one turn, and another tab may end it too.
+// A half-made deal and a piece of advice are for one turn, and another tab may end it too, or
+// make a promise that the advice didn't allow for.
 task clear_counter {
-  restart on game.seed, game.turns
+  restart on game.seed, game.turns, game.promise
 
   draft.clear()
   advice.forget()

@@ -122,9 +122,9 @@ pub fn store_book(tab: BrowserTab, told: [Int], last_pages: [Seller]) {
   tab.store(:local, "book", "\{\"told\":{json.encode(told.map(n => n))},\"last_pages\":{pages}}")
 }
 
-// Saves a book with every confidence, and promises this seller's favor from it.
+// Saves a book with every confidence and every page but this seller's, and promises her favor.
 pub fn promise_favor(tab: BrowserTab, seller: Seller) {
-  store_book(tab, [6, 6, 6, 3, 6, 3], [])
+  store_book(tab, [6, 6, 6, 3, 6, 3], Seller.all.filter(other => other != seller))
   tab.click("Book")
   tab.click(css(".life.of-{seller.name} button"))
 }

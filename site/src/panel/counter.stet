@@ -132,8 +132,11 @@ pub view Grandmother() {
       some(:stumped) => <p class="advice">
         "“I can’t see a way from here. Take back a turn or two.”"
       </p>
-      some(:play(move, turns)) if move == draft.move => {
+      some(:play(move, turns, breaks_promise)) if move == draft.move => {
         verb = if move == :wait { "Wait" } else { "This" }
+        if breaks_promise {
+          <p class="advice">"“I can’t see a way to keep your promise from here, only to the coin.”"</p>
+        }
         <p class="advice">
           "“{verb}, child. It could be home in {turns.with_noun("turn", "turns")}.”"
         </p>
