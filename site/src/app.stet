@@ -97,6 +97,7 @@ view Masthead() {
 view Panel() {
   <aside aria-label="Your turn" tabindex="-1">
     <Stall market={playback.shown}/>
+    <counter.Basket market={playback.shown}/>
     <counter.Purse market={playback.shown}/>
     if playback.in_the_air is some(flight) {
       <counter.Commentary toss={flight.toss}/>

@@ -25,7 +25,23 @@ test "a purchase does what its forecast said" {
   expect tin(tab, "you") == "5 2 2 1 1" and tin(tab, "lek") == "10 10 5 2 1 1"
   expect coins_in(tab, ".stall > .handful") == "10 10 5 2 1 1"
   expect tab.is_visible("Your purse: 11") and tab.is_visible("2 to spare")
-  expect tab.is_visible("In your basket: coffee ×1 (for Auntie Noi)")
+  expect tab.texts(css(".carried > *")) == ["Coffee ×1", "for Auntie Noi"]
+}
+
+test "the basket shows each good's picture and count, and its buyer's face and name" {
+  tab = open_night(1)
+  expect not tab.is_visible("In your basket")
+  for _ in 0..2 { buy(tab, "Lek", "a coffee for 3", [1]) }
+  buy(tab, "Daeng", "rambutans for 2", [1])
+  expect tab.is_visible("In your basket")
+  expect tab.texts(css(".carried > *"))
+    == ["Rambutans ×1", "for Little Lek", "Coffee ×2", "for Auntie Noi"]
+
+  expect tab.count(css(".basket li:first-child .person.of-lek")) == 1
+  expect tab.count(css(".basket li:last-child .person.of-noi")) == 1
+  outline = ".neon-tube path:first-child"
+  expect tab.attribute(css(".basket li:first-child {outline}"), "d")
+    == tab.attribute(css("[aria-label^='Buy rambutans'] {outline}"), "d")
 }
 
 test "a stall lists its prices and stock, and what you have to sell there" {

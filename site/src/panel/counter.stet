@@ -4,6 +4,8 @@ import ../commands
 import ../draft
 import ../game
 import ../picture/coin { Handful, Token }
+import ../picture/neon
+import ../picture/people { Portrait }
 import ../playback
 import ../rules/cast { Good, Seller }
 import ../rules/coins { Coins }
@@ -17,7 +19,6 @@ import ./receipt { ErrandReceipt, Receipt }
 pub view Purse(market: Market) {
   is_paying = draft.offer is some(:buy(_) | :break_coin(_))
   purse = in_tin(:you, market, playback.in_the_air)
-  basket = Good.all.filter(good => market.in_basket(good) > 0)
 
   <section id="purse" class="purse" class.paying={is_paying}>
     <h2>"Your purse: {purse.value()}"</h2>
@@ -34,14 +35,28 @@ pub view Purse(market: Market) {
         </button>
       }
     </div>
-    if not basket.is_empty() {
-      <p class="basket">
-        "In your basket: "
-        {basket
-          .map(good => "{good.name} ×{market.in_basket(good)} (for {good.buyer.title})")
-          .join(", ")}
-      </p>
-    }
+  </section>
+}
+
+// This goes above the purse, so that a full one doesn't come between your coins and the forecast.
+pub view Basket(market: Market) {
+  goods = Good.all.filter(good => market.in_basket(good) > 0)
+  if goods.is_empty() { return }
+
+  <section class="basket">
+    <h2>"In your basket"</h2>
+    <ul>
+      for good in goods {
+        <li class="of-{good.buyer.name}">
+          <neon.Icon good={good}/>
+          <span class="carried">
+            <span>"{good.title} " <b>"×{market.in_basket(good)}"</b></span>
+            <small>"for {good.buyer.title}"</small>
+          </span>
+          <Portrait seller={good.buyer}/>
+        </li>
+      }
+    </ul>
   </section>
 }
 
