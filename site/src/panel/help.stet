@@ -40,6 +40,18 @@ pub view Help(children: view(), on.close) {
       <dd>
         "While an errand’s coins are in the air, your rings fade, and a pair in the buyer’s color appears round the buyer’s float. They mean the same as yours: the other boat has to be inside the dashed ring, and beyond the solid one it’s a long toss."
       </dd>
+      <dt>"The book"</dt>
+      <dd>
+        "Each purchase tells you a seller’s next confidence, and after the last there’s small talk. They go into Grandmother’s book when the night ends, won or lost. A night picks up from the book as it stood at that night’s first turn, and afresh if you start over or go back to dusk. This browser keeps the book, and taking back a turn takes nothing out of it."
+      </dd>
+      <dt>"Favors"</dt>
+      <dd>
+        "Once the book has all of a seller’s confidences, it shows something that they’d like you to sell them. Win any night in which you’ve made that sale, and you earn their last page. That night’s confidences count, but earlier wins don’t. All six pages bring a tenth ending."
+      </dd>
+      <dt>"Promises"</dt>
+      <dd>
+        "Beside a favor, “Promise it” opens a fresh night that can be won with that sale made. The promise stays with that night, is ticked while the sale stands, and changes no rule. Grandmother’s advice keeps it if you follow her from dusk, and she tells you if she sees only a way to the coin."
+      </dd>
     </dl>
     children()
     <footer><button class="primary" on.click={on.close()}>"Close"</button></footer>

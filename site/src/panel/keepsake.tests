@@ -226,3 +226,10 @@ test "each seller's favor is the sale that she'd like" {
     "A favor done: sell Little Lek noodles, and win the night.",
   ]
 }
+
+test "How to play explains the book, favors and promises" {
+  tab = open_night(1)
+  tab.click("How to play")
+  expect tab.texts(css(".customs dt"))[6..] == ["The book", "Favors", "Promises"]
+  expect tab.has_text(css(".customs"), "as it stood at that night’s first turn")
+}
