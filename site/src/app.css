@@ -44,7 +44,8 @@ aside > :global(:not(.buttons) button) { scroll-margin-bottom: 5rem; }
   aside { overflow: visible; border-left: 0; }
 }
 
-@media (max-width: 34rem) {
+/* The masthead is short of room on a phone, and where the panel has only just moved beside it. */
+@media (max-width: 36rem), (56rem < width <= 61rem) {
   h1 { width: 100%; }
   header { justify-content: space-between; column-gap: 0; }
   header button { padding-inline: 0.3rem; }

@@ -1,5 +1,5 @@
 /* The dialog is the book's cloth cover, and the lives are written on paper inside it. */
-.book { width: 58rem; padding: 0 0.9rem; border: 1px solid #a8683f; background: #4a1528; --ink: #33241c; --faint-ink: #6b5443; --rule: #c9b28c; }
+.book { width: 58rem; padding: 0 0.9rem; scroll-padding-bottom: 4rem; border: 1px solid #a8683f; background: #4a1528; --ink: #33241c; --faint-ink: #6b5443; --rule: #c9b28c; }
 .book footer { position: sticky; bottom: 0; margin: 0; padding: 0.6rem 0; background: #4a1528; }
 p { margin: 0; }
 

@@ -1,5 +1,5 @@
-import test_tabs { BrowserTab, css, open_tab }
-import ../playing { open_night, play_moves, read_diary, store_book, wait_turns }
+import test_tabs { BrowserTab, css, open_tab, role }
+import ../playing { open_night, play_moves, read_diary, store_book, wait_turns, windows }
 import ../rules/coins { Coins }
 import ../rules/market { Move }
 import ../rules/samples { limes_for_five, limes_for_ten, night_1_win, night_2_win, night_3_win }
@@ -232,4 +232,33 @@ test "How to play explains the book, favors and promises" {
   tab.click("How to play")
   expect tab.texts(css(".customs dt"))[6..] == ["The book", "Favors", "Promises"]
   expect tab.has_text(css(".customs"), "as it stood at that night’s first turn")
+}
+
+test "in any window the book fits, and Tab reaches each Promise it clear of Close" {
+  set_time_limit(4m)
+  tab = open_night(9999)
+  store_book(tab, [6, 6, 6, 3, 6, 3], [:heng])
+  for (width, height) in windows {
+    tab.resize(width, height)
+    expect tab.bounding_box(role(:button, "Book")).y
+      == tab.bounding_box(role(:button, "How to play")).y
+    tab.click("Book")
+    expect not tab.overflows_horizontally(css(".book"))
+    for _ in 0..5 {
+      tab.press("tab")
+      focused = tab.bounding_box(css(".favor button:focus"))
+      expect focused.y >= 0.0 and not focused.overlaps(tab.bounding_box(css(".book footer")))
+    }
+
+    tab.click("Close")
+  }
+}
+
+test "Escape closes the book and leaves the ending that it was opened from" {
+  set_time_limit(2m)
+  tab = open_night(3)
+  win(tab, 3, night_3_win)
+  tab.click("Open the book")
+  tab.press("escape")
+  expect tab.count(css(".book")) == 0 and tab.is_focused("Open the book")
 }

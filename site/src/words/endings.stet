@@ -28,7 +28,7 @@ pub table epilogue(ending: Ending) -> Str {
   :one_rope       => "He has the lantern, and no excuse left. He rows over anyway. “Mali,” he says. “Yes?” she says, reaching for a candle. “No,” he says. In the morning there are two boats on one rope."
   :sisters        => "Madam Daeng draws up beside the limes with a mango stone in her handkerchief. “You stole a cutting,” she says. It’s the first thing that she has said to her sister in nineteen years."
   :portions       => "Lek has worked out what a year of Old Heng’s mistakes would cost. From now on he’s going to brew one coffee too many, every night. Careless."
-  :who_you_met    => "Grandmother reads the book through, one page at a time, and ties it shut with the red thread. “Six,” she says. “I only ever managed four. Did you think that I left it in the lime money by accident?” She puts the coin in your hand, and closes your fingers on it. “It’s yours now. Mind you lose it properly.”"
+  :who_you_met    => "Grandmother reads the book through, one page at a time, and ties it shut with the red thread. “Six,” she says. “I only ever managed four. Did you think that the coin got into the lime money by accident?” She puts it in your hand, and closes your fingers on it. “It’s yours now. Mind you lose it properly.”"
 }
 
 table of_coin(outcome: Outcome) -> Ending {
