@@ -41,6 +41,7 @@ pub view Purse(market: Market) {
 // This goes above the purse, so that a full one doesn't come between your coins and the forecast.
 pub view Basket(market: Market) {
   goods = Good.all.filter(good => market.in_basket(good) > 0)
+
   if goods.is_empty() { return }
 
   <section class="basket">
@@ -150,7 +151,9 @@ pub view Grandmother() {
       some(:play(move, turns, breaks_promise)) if move == draft.move => {
         verb = if move == :wait { "Wait" } else { "This" }
         if breaks_promise {
-          <p class="advice">"“I can’t see a way to keep your promise from here, only to the coin.”"</p>
+          <p class="advice">
+            "“I can’t see a way to keep your promise from here, only to the coin.”"
+          </p>
         }
         <p class="advice">
           "“{verb}, child. It could be home in {turns.with_noun("turn", "turns")}.”"

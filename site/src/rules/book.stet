@@ -43,6 +43,15 @@ pub type Book {
   claim every _, bookmark in @bookmarks {
     every i in 0..6 { bookmark.picked_up[i] <= @told[i] }
   }
+  // Nothing that's done to the book takes a confidence or a page out of it.
+  claim every method { keeps_all(old self, self) }
+
+spec fn keeps_all(before: Book, after: Book) -> Bool {
+  every seller: Seller {
+    after.told[Int(seller)] >= before.told[Int(seller)]
+      and (after.last_pages.has(seller) or not before.last_pages.has(seller))
+  }
+}
 
 pub Book is Json
 
