@@ -5,7 +5,7 @@ You spent your grandmother's lucky coin on limes, and have one rainy night in a 
 The page is HTML and SVG, written in Stet. Stet's pages are experimental, and this one has been tried only in Chromium.
 
     stet run --watch       # serves the page, and prints its address
-    stet test --scripts    # runs the tests, with Chromium and Python, in a few minutes
+    stet test --scripts    # runs the tests, with Chromium and Python, in ten minutes or so
     stet prove             # proves the claims
     stet release           # writes the site to site/dist
 
@@ -23,13 +23,7 @@ Any turn can be taken back, with no redo, and Grandmother will suggest a move if
 
 **Promises.** "Promise it" opens a night that can be won with the favor done. It looks from the night after this one, wraps after 9,999, and comes to this one last. It passes over nights that are begun or promised, or where no way is found. A promise stays with its night for good, and changes no rule of play. There Grandmother suggests moves that keep it, and says so if she sees only a way to the coin.
 
-The browser keeps the book and the promises, and all of its tabs share them. A save from before the book has an empty one, which is what its nights picked up from.
-
-These must always hold:
-
-- A promised night can be won with its favor done.
-- The book never loses anything, skips a confidence, or has a page that wasn't earned.
-- What a night's diary says of a turn never changes while that turn stands.
+The browser keeps the book and the promises, and all of its tabs share them. A save from before the book has an empty one, which is what its nights picked up from. The rules below say how the book, the diary and a promise are kept true.
 
 ## The rules, and how they're kept
 
@@ -65,7 +59,17 @@ It's proved that an errand is run at the range that's worked out for its hour: o
 
 **Every night can be won.** This is checked each time that a night is dealt: a search proposes a plan, and the night is used only if replaying that plan wins. So it's proved that any night that's dealt starts with the one lucky coin in Noi's tin, and has a plan whose moves are all allowed and bring it home. That the dealing finds such a night is tested, for all 9,999 seeds, along with the coin's being three boats away. If 60 deals all failed, a seed would get a spare night, and none does. That test also fails if any seed's night changes, since links and saves rely on it. It runs the rules as native code. To run it on the page's JavaScript, which takes some three minutes, use `stet test site/src/rules/night.tests --js`.
 
-**Where the proofs stop.** They cover calls that return, so they don't rule out a panic, though every deal is proved to toss only coins that its tins have. They say nothing of handfuls so large that their worth overflows. The claims share with the code the tables of prices, goods and rain, where the boats are, how distance is measured, where a coin sinks, and which errand is due, so those are only tested.
+**A promised night can be won with its favor done.** This is checked each time that a promise is made, by replaying the plan that's saved with it. So it's proved that any night that's found has a plan whose moves are all allowed, make the sale and bring the coin home, and that it's none of the nights that the page gives as taken. That a night is found, that it's the first in order, and that Grandmother then keeps to the plan, are only tested.
+
+The search finds a way on 75% to 92% of nights, depending on the favor. rules/ways.txt charts which, so a promise takes one search however many nights are taken: at most a quarter of a second, as measured by hand in Chromium with some 7,500 nights begun. A test compares 99 nights of the chart with the search, and slow/chart_ways.stet says how to write it again if the search changes. A stale chart could pass over a night, but couldn't promise a bad one.
+
+**The book never loses anything, skips a confidence, or has a page that wasn't earned.** It's proved that nothing that's done to the book lowers a count or removes a page. When a night is written into it, it's proved that each count becomes the further of the book's and the night's, and grows by no more than that night's purchases. It's also proved that the book gains a page exactly when the night is won, the sale was made and all of the seller's confidences are in, and that it notes for the ending just the pages that are new, and the tenth ending only if they fill it. Counting the purchases is only tested, against a plain list of the lines told, and so is that the page writes a night in at just the move that ends it.
+
+**What a diary says of a turn never changes while that turn stands.** A diary is worked out from the night's turns and from where it picked up. It's proved that ending a night changes where no night picked up, and that beginning one changes only its own. That the page picks up only at a first turn is only tested, with two tabs and with an old save.
+
+All of this relies on the browser's storage. If that's full, the page says so and plays on, and a reload loses what wasn't saved. It has no lock, so two tabs that save within a few milliseconds of each other could lose one of the saves.
+
+**Where the proofs stop.** They cover calls that return, so they don't rule out a panic, though every deal is proved to toss only coins that its tins have. They say nothing of handfuls so large that their worth overflows. The claims share with the code the tables of prices, goods, rain, favors and confidences, where the boats are, how distance is measured, where a coin sinks, and which errand is due, so those are only tested.
 
 It's proved that recording one night's turns leaves the other nights' alone. Keeping them in the browser is only tested, and so are the stories and endings, Grandmother's advice, and the controls. No test checks how the animation looks or how the coins sound.
 
@@ -73,7 +77,7 @@ It's proved that recording one night's turns leaves the other nights' alone. Kee
 
 | In site/src | What it has |
 |-|-|
-| rules/ | The game as plain functions, with all of the claims. Start at market.stet, whose claims are spelled out in customs.stet |
+| rules/ | The game as plain functions, with all of the claims. Start at market.stet, whose claims are spelled out in customs.stet. What outlasts a night is in progress, book and promises |
 | words/ | What the sellers say, the endings, and the page's phrases |
 | picture/ | The SVG scene |
 | panel/ | The controls and dialogs |
