@@ -133,3 +133,15 @@ test "every coin can be seen on the bed, after the most careless of 200 nights" 
   expect tab.count(css(".bed .coin")) >= 4
   expect_all_in_sight(tab, night)
 }
+
+test "every coin can be seen under a promise, which takes some of the picture's room"
+    with test_tabs {
+  set_time_limit(8m)
+  (tab, night) = (open_saved(far_hoard), Night.from_seed(far_hoard.seed))
+  tab.store(:local, "promises", `[[` + "{far_hoard.seed}" + `,{"seller":"daeng","plan":[]}]]`)
+  expect tab.is_visible("Promised: a mango for Madam Daeng")
+  for _ in far_hoard.moves {
+    expect_all_in_sight(tab, night)
+    tab.click("Take back")
+  }
+}
