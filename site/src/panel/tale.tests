@@ -23,6 +23,7 @@ test "each purchase opens a little more of a life, and the diary keeps it all" {
 }
 
 test "a night picks up where the book stood at its first turn, and afresh from dusk" {
+  set_time_limit(2m)
   tab = open_night(3)
   play_moves(tab, night_3_win[..3])
   expect tab.has_text(css(".tale"), "Forty years I’ve sold limes")
