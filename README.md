@@ -21,7 +21,11 @@ Any turn can be taken back, with no redo, and Grandmother will suggest a move if
 
 **Favors.** Once the book has all of a seller's confidences, counting that night's, a win in which you made the sale that she'd like earns her last page. The win that earns the sixth page brings the tenth ending. A page is earned once, so if you take that win back and make it again, the book still has the page and the ending doesn't announce it again.
 
-**Promises.** "Promise it" opens a night that can be won with the favor done. It looks from the night after this one, wraps after 9,999, and comes to this one last. It passes over nights that are begun or promised, or where no way is found. A promise stays with its night for good, and changes no rule of play. There Grandmother suggests moves that keep it, and says so if she sees only a way to the coin.
+**Promises.** "Promise it" opens a night that can be won with the favor done. It looks from the night after this one, wraps after 9,999, and comes to this one last. It passes over nights that are begun or promised, or where no way is found.
+
+"Promise for tonight" makes the promise for the night that's open, and closes the book. It takes no turn, moves no coin and leaves the diary as it was, and a sale that's been made already counts. It's refused, with the reason beside the favor, if the night is over, if it has a promise already, or if no way is found to win it with the favor done. A way from dusk is enough, so a promise that's made late may take starting over to keep.
+
+A night has one promise at most, which stays with it for good and changes no rule of play. There Grandmother suggests moves that keep it, and says so if she sees only a way to the coin. "Choose a night" lists the nights with a promise in order of number, begun or not.
 
 The browser keeps the book and the promises, and all of its tabs share them. A save from before the book has an empty one, which is what its nights picked up from. The rules below say how the book, the diary and a promise are kept true.
 
