@@ -1,8 +1,8 @@
-// Finds a night on which a favor can be promised.
+// Finds a way to keep a promise, on another night or on the one that's open.
 import json { Json }
 import ./book { favor }
-import ./cast { Seller }
-import ./market { Move }
+import ./cast { Good, Seller }
+import ./market { Market, Move }
 import ./night { Night, Seed, last_seed }
 import ./search { look_for_win, wins }
 
@@ -50,4 +50,33 @@ pub fn find_night(seller: Seller, current: Seed, taken: Set<Seed>) -> (Seed, Pro
   }
 
   none
+}
+
+// Makes a promise for a night in which the `played` moves have led to `now`. A way that goes on
+// from there is best, but one from dusk will do, since any turn can be taken back.
+pub fn promise_partway(night: Seed, seller: Seller, played: [Move], now: Market) -> Promise? {
+  // This promised night can be won with its favor done too, whatever has been played.
+  claim if result is some(promise) {
+    promise.seller == seller
+      and wins(Night.from_seed(night).dusk, promise.plan, sale: favor(seller))
+  }
+
+  (dusk, sale) = (Night.from_seed(night).dusk, favor(seller))
+  var found = way_from(now, sale).map(rest => played + rest)
+  if found is none and not played.is_empty() { found = way_from(dusk, sale) }
+  plan = try found
+  if wins(dusk, plan, sale: sale) { Promise { seller, plan } } else { none }
+}
+
+// A search is apt to spend its coins before the favor's boats come round. So quick ones that wait
+// a while first find more ways than a thorough one does, and sooner.
+fn way_from(start: Market, sale: Good) -> List<Move>? {
+  var market = copy start, waits = List<Move>()
+  while market.outcome() is none {
+    if look_for_win(market, :quick, sale: sale) is some(rest) { return waits + rest }
+    _ = market.play(:wait) catch _ { panic("a wait was refused") }
+    waits.push(:wait)
+  }
+
+  look_for_win(start, :thorough, sale: sale)
 }

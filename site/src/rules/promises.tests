@@ -1,3 +1,5 @@
+import ./samples { careless_night }
+
 fn night_found(seller: Seller, current: Seed, taken: [Seed]) -> Seed? {
   find_night(seller, current, Set.of(taken))?.0
 }
@@ -47,4 +49,69 @@ test "no night is found when only those with no way are left" {
     with_a_way = all_but([]).filter(night => is_charted(night, seller))
     expect with_a_way.size > 7500 and night_found(seller, 1, with_a_way) is none
   }
+}
+
+fn market_after(night: Seed, moves: [Move]) -> Market {
+  var market = Night.from_seed(night).dusk
+  for move in moves {
+    _ = market.play(move) catch _ { panic("a move was refused") }
+  }
+
+  market
+}
+
+fn plan_after(night: Seed, seller: Seller, played: [Move]) -> List<Move>? {
+  promise_partway(night, seller, played, market_after(night, played))?.plan
+}
+
+test "a favor that can be promised at dusk can be at any turn, by a plan that sells and wins" {
+  set_time_limit(4m)
+  var from_here = 0, from_dusk = 0
+  for night in 1..=12 {
+    seller = Seller.all[night % 6]
+    moves = careless_night(Night.from_seed(night).dusk, night)
+    for turn in 0..moves.size {
+      plan = plan_after(night, seller, moves[..turn]) else panic("no way in night {night}")
+      expect market_after(night, plan).purse().has(:holed) and plan.has(:sell(favor(seller)))
+      if plan.starts_with(moves[..turn]) {
+        from_here += 1
+      } else {
+        // Nothing is taken back that needn't be, as far as Grandmother can see.
+        expect search.find_win(market_after(night, moves[..turn]), sale: favor(seller)) is none
+        from_dusk += 1
+      }
+    }
+  }
+
+  expect from_here > 50 and from_dusk > 50
+}
+
+test "tonight can be promised on most of the nights that the chart passes over" {
+  set_time_limit(4m)
+  for seller in Seller.all {
+    uncharted = all_but([]).filter(night => not is_charted(night, seller))[..20]
+    expect uncharted.count(night => plan_after(night, seller, []) is not none) >= 14
+  }
+}
+
+test "there's no promise for tonight where no way is found, at dusk or later" {
+  expect plan_after(7, :heng, []) is none and plan_after(7, :heng, [:wait]) is none
+  expect plan_after(7, :noi, []) is not none
+}
+
+test "a way that's found only from this turn is enough" {
+  set_time_limit(2m)
+  var rescued = 0
+  for (night, seller) in [(20, Seller.daeng), (42, Seller.heng), (42, Seller.somchai)] {
+    expect plan_after(night, seller, []) is none
+    moves = careless_night(Night.from_seed(night).dusk, night)
+    for turn in 1..moves.size {
+      if plan_after(night, seller, moves[..turn]) is some(plan) {
+        expect plan.starts_with(moves[..turn])
+        rescued += 1
+      }
+    }
+  }
+
+  expect rescued > 0
 }
