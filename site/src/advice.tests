@@ -1,5 +1,8 @@
 import test_tabs { BrowserTab, css, open_tab }
-import ./playing { buy, open_night, play_moves, promise_favor, skip_ahead, toss, wait_turns }
+import ./playing {
+  buy, open_night, open_with_favors, play_moves, promise_favor, promise_tonight, skip_ahead, toss,
+  wait_turns,
+}
 import ./rules/cast { Seller }
 import ./rules/night { Night }
 import ./rules/samples { careless_night, night_1_win, night_2_win, night_3_win }
@@ -132,4 +135,41 @@ test "advice is put away when another tab promises the night" {
   expect tab.count(css(".advice")) == 1
   promise_favor(open_tab("/?night=12"), :noi)
   expect tab.count(css(".promised")) == 1 and tab.count(css(".advice")) == 0
+}
+
+test "her advice keeps a promise for tonight, and then the favor has neither button" {
+  set_time_limit(2m)
+  tab = open_with_favors(13)
+  promise_tonight(tab, :noi)
+  expect tab.count(css("dialog")) == 0 and tab.is_visible("Night 13") and tab.is_visible("9:00 pm")
+  expect tab.is_visible("Promised: a pineapple for Auntie Noi")
+  expect tab.count(css(".promised .tick")) == 0
+  follow_her(tab)
+  expect tab.is_visible("Correct Change")
+  expect pages_earned(tab) == ["You’ve earned Auntie Noi’s last page"]
+  tab.click("Open the book")
+  expect tab.count(css(".life.of-noi button")) == 0 and tab.count(css(".life.of-daeng button")) == 2
+}
+
+// The chart has no way for Noi's favor in night 8.
+test "she keeps a promise that was made partway, from that turn or from dusk" {
+  set_time_limit(2m)
+  tab = open_with_favors(8)
+  skip_ahead(tab, 8, careless_night(Night.from_seed(8).dusk, 8)[..3])
+  promise_tonight(tab, :noi)
+  tab.reload()
+  for _ in 0..each(0, 3) { tab.click("Take back") }
+  follow_her(tab)
+  expect pages_earned(tab) == ["You’ve earned Auntie Noi’s last page"]
+}
+
+test "a promise that's made too late to keep from here is kept by starting over" {
+  set_time_limit(2m)
+  tab = open_with_favors(116)
+  skip_ahead(tab, 116, careless_night(Night.from_seed(116).dusk, 116)[..17])
+  promise_tonight(tab, :noi)
+  expect take_advice(tab) == [only_the_coin, "“This, child. It could be home in 1 turn.”"]
+  tab.click("Try this night again")
+  follow_her(tab)
+  expect pages_earned(tab) == ["You’ve earned Auntie Noi’s last page"]
 }

@@ -36,6 +36,12 @@ pub fn promise_favor(seller: Seller) -> Bool {
   true
 }
 
+// Any coins in the air land, so that a sale that was just made is ticked at once.
+pub fn promise_tonight(seller: Seller) {
+  game.promise_tonight(seller)
+  playback.skip()
+}
+
 pub fn choose(offer: Offer) {
   draft.choose(offer)
   Window.scroll_into_view("purse")

@@ -7,7 +7,7 @@ import ./rules/cast { Seller }
 import ./rules/market { Market, Move, Turn }
 import ./rules/night { Night, Seed }
 import ./rules/progress { Progress }
-import ./rules/promises { Promise, find_night }
+import ./rules/promises { Hitch, Promise, add_promise, find_night, promise_partway }
 import ./words/endings { Ending, endings_of }
 
 live saved = storage.slot("progress", Progress {})
@@ -67,8 +67,18 @@ pub fn return_to_dusk() { save([]) }
 pub fn promise_favor(seller: Seller) -> Seed? {
   taken = Set.of(@nights_begun + @saved_promises.value.keys())
   (number, made) = try find_night(seller, @seed, taken)
-  @saved_promises.change(all => if not all.has(number) { all[number] = made })
+  @saved_promises.change(all => { _ = add_promise(edit all, number, made) })
   number
+}
+
+// Fails with the reason if the promise can't be made.
+pub fn promise_tonight(seller: Seller) {
+  if @market.outcome() is not none { fail Hitch.night_is_over }
+  if @promise is not none { fail Hitch.promised_already }
+  (number, played) = (@seed, @turns.map(turn => turn.move))
+  made = promise_partway(number, seller, played, @market) else fail Hitch.no_way
+  is_added = @saved_promises.change(all => add_promise(edit all, number, made))
+  if not is_added { fail Hitch.promised_already }
 }
 
 // Returns none if the move is refused.

@@ -126,5 +126,23 @@ pub fn store_book(tab: BrowserTab, told: [Int], last_pages: [Seller]) {
 pub fn promise_favor(tab: BrowserTab, seller: Seller) {
   store_book(tab, [6, 6, 6, 3, 6, 3], Seller.all.filter(other => other != seller))
   tab.click("Book")
-  tab.click(css(".life.of-{seller.name} button"))
+  press_beside(tab, seller, "Promise it")
+}
+
+// Presses one of the buttons beside her favor, in the book that's open.
+pub fn press_beside(tab: BrowserTab, seller: Seller, button: Str) {
+  tab.click(css(".life.of-{seller.name} button", text: button))
+}
+
+// Opens a night, with a book that has all 30 confidences and no last pages.
+pub fn open_with_favors(seed: Int) -> BrowserTab {
+  tab = open_night(seed)
+  store_book(tab, [6, 6, 6, 3, 6, 3], [])
+  tab
+}
+
+pub fn promise_tonight(tab: BrowserTab, seller: Seller) {
+  tab.click(if tab.is_visible("Open the book") { "Open the book" } else { "Book" })
+  press_beside(tab, seller, "Promise for tonight")
+  wait(100ms)
 }

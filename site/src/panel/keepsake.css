@@ -31,7 +31,9 @@ ol li::marker { font-style: italic; color: var(--faint-ink); }
 /* A favor is a slip of the night pasted in, since neon doesn't show on paper. */
 .favor { display: flex; flex-wrap: wrap; align-items: center; gap: 0.5rem 0.6rem; margin-top: 0.3rem; padding: 0.6rem 0.8rem; border-radius: 0.5rem; color: var(--foreground); background: var(--popover); }
 .favor p { flex: 1 1 9rem; font-size: 0.95rem; line-height: 1.25; }
-.favor .no-night { flex-basis: 100%; font-style: italic; color: var(--long); }
+.promise-buttons { display: flex; flex-basis: 100%; flex-wrap: wrap; gap: 0.4rem; }
+.promise-buttons button { flex: auto; padding-inline: 0.4rem; }
+.favor .hitch { flex-basis: 100%; font-style: italic; color: var(--long); }
 .favor button { font-family: var(--font-sans); }
 .favor b { color: var(--tint); }
 

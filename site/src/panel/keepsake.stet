@@ -7,8 +7,10 @@ import ../picture/neon
 import ../picture/people { Portrait }
 import ../rules/book { confidence_count, favor }
 import ../rules/cast { Seller }
+import ../rules/promises { Hitch }
 import ../words/endings { Ending, epilogue }
 import ../words/lives
+import ../words/phrases
 
 pub view OpenBook(on.close) {
   <dialog.Dialog class="book" aria-label="Grandmother’s book" on.close={on.close()}>
@@ -51,13 +53,24 @@ view Life(seller: Seller, on.promise) {
 }
 
 view Favor(seller: Seller, on.promise) {
-  var has_no_night = false
+  var hitch: Hitch? = none
 
-  fn promise_it() {
-    if commands.promise_favor(seller) { on.promise() } else { @has_no_night = true }
+  // The reason may appear below the edge of the book, or under its Close button.
+  fn explain(reason: Hitch) {
+    @hitch = reason
+    Window.scroll_into_view("favor-{seller.name}")
   }
 
-  <div class="favor">
+  fn promise_it() {
+    if commands.promise_favor(seller) { on.promise() } else { explain(:no_night_left) }
+  }
+
+  fn promise_tonight() {
+    commands.promise_tonight(seller) catch reason { return explain(reason) }
+    on.promise()
+  }
+
+  <div id="favor-{seller.name}" class="favor">
     <neon.Icon good={favor(seller)}/>
     <p>
       <b>
@@ -66,13 +79,12 @@ view Favor(seller: Seller, on.promise) {
       "sell {seller.title} {favor(seller).noun}, and win the night."
     </p>
     if not game.book.has_page(seller) {
-      <button class="primary small" on.click={promise_it()}>"Promise it"</button>
+      <div class="promise-buttons">
+        <button class="primary small" on.click={promise_it()}>"Promise it"</button>
+        <button class="small" on.click={promise_tonight()}>"Promise for tonight"</button>
+      </div>
     }
-    if @has_no_night {
-      <p class="no-night" role="alert">
-        "There’s no night left for this promise. Each is begun or promised already, or Grandmother sees no way in it."
-      </p>
-    }
+    if @hitch is some(hitch) { <p class="hitch" role="alert">{phrases.why_not(hitch)}</p> }
   </div>
 }
 

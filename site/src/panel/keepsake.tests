@@ -1,10 +1,15 @@
 import test_tabs { BrowserTab, css, open_tab, role }
-import ../playing { open_night, play_moves, read_diary, store_book, wait_turns, windows }
+import ../playing {
+  open_night, open_with_favors, play_moves, promise_tonight, read_diary, store_book, wait_turns,
+  windows,
+}
 import ../rules/coins { Coins }
 import ../rules/market { Move }
 import ../rules/samples { limes_for_five, limes_for_ten, night_1_win, night_2_win, night_3_win }
 
 with test_tabs
+
+const both_buttons: List<Text> = ["Promise it", "Promise for tonight"]
 
 // Opens the book, from the ending if that's showing, and reads what `place` selects in it.
 fn read_book(tab: BrowserTab, place: Str) -> List<Text> {
@@ -82,7 +87,7 @@ test "after her last confidence Noi makes small talk, which the next night takes
   tab = hear_all_of_noi()
   expect says(tab, "Roll a lime before you cut it") and counts(tab) == "6 1 1 0 0 1"
   expect read_book(tab, ".favor p") == ["A favor: sell Auntie Noi a pineapple, and win the night."]
-  expect read_book(tab, ".of-noi button") == ["Promise it"]
+  expect read_book(tab, ".of-noi button") == both_buttons
   tab.click("Look around")
   expect read_diary(tab)[4].contains("The land was sold that same spring")
 
@@ -157,7 +162,7 @@ test "a favor earns its page in a night that's won, and not in one that's lost" 
   play_moves(tab, night_13_win[..3])
   wait_turns(tab, 15)
   expect counts(tab) == "6 2 1 0 0 1" and read_book(tab, ".last-page") == []
-  expect tab.count(css(".earned")) == 0 and read_book(tab, ".favor button") == ["Promise it"]
+  expect tab.count(css(".earned")) == 0 and read_book(tab, ".favor button") == both_buttons
 
   take_back(tab, 15)
   play_moves(tab, night_13_win[3..])
@@ -234,7 +239,7 @@ test "How to play explains the book, favors and promises" {
   expect tab.has_text(css(".customs"), "as it stood at that night’s first turn")
 }
 
-test "in any window the book fits, and Tab reaches each Promise it clear of Close" {
+test "in any window the book fits, and Tab reaches each promise's button clear of Close" {
   set_time_limit(4m)
   tab = open_night(9999)
   store_book(tab, [6, 6, 6, 3, 6, 3], [:heng])
@@ -244,12 +249,27 @@ test "in any window the book fits, and Tab reaches each Promise it clear of Clos
       == tab.bounding_box(role(:button, "How to play")).y
     tab.click("Book")
     expect not tab.overflows_horizontally(css(".book"))
-    for _ in 0..5 {
+    for i in 0..10 {
       tab.press("tab")
+      expect tab.texts(css(".favor button:focus")) == [both_buttons[i % 2]]
       focused = tab.bounding_box(css(".favor button:focus"))
       expect focused.y >= 0.0 and not focused.overlaps(tab.bounding_box(css(".book footer")))
+      slip = tab.bounding_box(css(".favor:focus-within"))
+      expect slip.x <= focused.x and focused.x + focused.width <= slip.x + slip.width
     }
 
+    tab.click("Close")
+  }
+}
+
+test "in any window the reason for a refusal can be read, clear of Close" {
+  set_time_limit(4m)
+  tab = open_with_favors(7)
+  for (width, height) in windows {
+    tab.resize(width, height)
+    promise_tonight(tab, :heng)
+    reason = tab.bounding_box(css(".hitch"))
+    expect 0.0 <= reason.y and reason.y + reason.height <= tab.bounding_box(css(".book footer")).y
     tab.click("Close")
   }
 }

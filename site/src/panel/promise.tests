@@ -1,9 +1,14 @@
 import json
-import test_tabs { BrowserTab, css, open_tab, role }
-import ../playing { open_night, play_moves, promise_favor, tin, wait_turns }
+import test_tabs { BrowserTab, css, open_tab, role, wait }
+import ../playing {
+  begin_move, coins_in, open_night, open_with_favors, play_moves, press_beside, promise_favor,
+  promise_tonight, read_diary, tin, wait_turns,
+}
 import ../rules/coins { Coins }
+import ../rules/market { Move }
 import ../rules/night { Seed, last_seed }
 import ../rules/progress { Progress }
+import ../rules/samples { limes_for_ten, night_1_win }
 
 with test_tabs
 
@@ -65,4 +70,112 @@ test "the book says so when every night has been begun" {
   promise_favor(tab, :mali)
   expect tab.has_text(css(".life.of-mali [role=alert]"), "There’s no night left for this promise.")
   expect tab.address() == "/?night=1" and tab.count(css(".promised")) == 0
+}
+
+const pineapple_for_seven = Move.buy(:pineapple, Coins { fives: 1, twos: 1 })
+
+// What the open book says beside her favor. It has to say nothing beside any other.
+fn hitch_of(tab: BrowserTab, seller: Seller) -> Text {
+  expect tab.count(css(".book [role=alert]")) == 1
+  tab.texts(css(".life.of-{seller.name} .favor [role=alert]"))[0]
+}
+
+fn all_saved(tab: BrowserTab) -> List<Text?> {
+  ["progress", "book", "endings", "promises"].map(key => tab.stored(:local, key))
+}
+
+test "a promise made partway takes no turn, moves no coin and leaves the diary as it was" {
+  set_time_limit(2m)
+  tab = open_with_favors(13)
+  play_moves(tab, [pineapple_for_seven])
+  (diary, coins, saved) = (read_diary(tab), coins_in(tab, ".scene"), all_saved(tab))
+  promise_tonight(tab, :noi)
+  expect tab.count(css("dialog")) == 0 and tab.is_visible(pineapple_promised) and not is_ticked(tab)
+  expect tab.is_visible("9:30 pm") and tin(tab, "you") == "10 1 1"
+  expect tab.has_text(css(".basket"), "Auntie Noi") and tab.count(css(".basket li")) == 1
+  expect read_diary(tab) == diary and coins_in(tab, ".scene") == coins
+  expect all_saved(tab)[..3] == saved[..3]
+
+  play_moves(tab, [:sell(:pineapple)])
+  expect is_ticked(tab)
+  play_moves(tab, [limes_for_ten, :buy(:mango, Coins { tens: 1 })])
+  expect tab.is_visible("Correct Change") and tab.is_visible("You’ve earned Auntie Noi’s last page")
+}
+
+test "a sale that's been made is ticked at once, even in the air, and the promise outlasts it" {
+  set_time_limit(2m)
+  tab = open_with_favors(21)
+  play_moves(tab, [:buy(:lantern, Coins { fives: 1, twos: 1, ones: 1 })])
+  begin_move(tab, :sell(:lantern))
+  wait(each(0s, 9s))
+  promise_tonight(tab, :somchai)
+  expect tab.is_visible("Promised: a lantern for Somchai") and is_ticked(tab)
+  tab.click("Book")
+  expect tab.count(css(".last-page")) == 0
+  tab.click("Close")
+
+  tab.click("Take back")
+  expect not is_ticked(tab)
+  tab.reload()
+  expect tab.is_visible("Promised: a lantern for Somchai")
+  tab.click("Night 21")
+  tab.click("Start over")
+  expect tab.is_visible("9:00 pm") and tab.is_visible("Promised: a lantern for Somchai")
+}
+
+test "tonight's promise shows in both tabs, and neither can replace it" {
+  set_time_limit(2m)
+  (tab, other) = (open_with_favors(13), open_tab("/?night=13"))
+  promise_tonight(tab, :noi)
+  expect tab.is_visible(pineapple_promised) and other.is_visible(pineapple_promised)
+  saved = all_saved(tab)
+  for (presser, seller) in [(other, Seller.daeng), (tab, Seller.noi)] {
+    promise_tonight(presser, seller)
+    expect hitch_of(presser, seller) == "Tonight has a promise already."
+    expect tab.is_visible(pineapple_promised) and other.is_visible(pineapple_promised)
+    expect all_saved(tab) == saved
+  }
+
+  press_beside(other, :daeng, "Promise it")
+  expect other.address() == "/?night=14" and other.is_visible("9:00 pm")
+  expect other.is_visible("Promised: a mango for Madam Daeng")
+}
+
+test "a night that's over can't be promised until it's tried again" {
+  set_time_limit(2m)
+  tab = open_with_favors(1)
+  if each(true, false) { play_moves(tab, night_1_win) } else { wait_turns(tab, 18) }
+  saved = all_saved(tab)
+  promise_tonight(tab, :lek)
+  expect hitch_of(tab, :lek) == "The night is over, so it’s too late to promise this for tonight."
+  expect tab.count(css(".promised")) == 0 and all_saved(tab) == saved
+
+  tab.click("Close")
+  tab.click("Try this night again")
+  promise_tonight(tab, :lek)
+  expect tab.is_visible("Night 1") and tab.is_visible("Promised: noodles for Little Lek")
+}
+
+test "a favor with no way tonight is refused, and another can be promised in its place" {
+  set_time_limit(2m)
+  tab = open_with_favors(7)
+  saved = all_saved(tab)
+  promise_tonight(tab, :heng)
+  expect hitch_of(tab, :heng)
+    == "Grandmother sees no way to do this favor and win tonight, even from dusk."
+  expect tab.count(css(".promised")) == 0 and all_saved(tab) == saved
+  press_beside(tab, :noi, "Promise for tonight")
+  wait(100ms)
+  expect tab.is_visible("Night 7") and tab.is_visible(pineapple_promised)
+}
+
+test "either button can be pressed from the keyboard, which gives the focus back" {
+  set_time_limit(2m)
+  (tab, tabs) = (open_with_favors(13), each(1, 2))
+  tab.press_in("Book", "enter")
+  for _ in 0..tabs { tab.press("tab") }
+  tab.press(each("enter", "space"))
+  wait(100ms)
+  expect tab.is_visible(pineapple_promised) and tab.is_focused("Book")
+  expect (tab.address() == "/?night=13") == (tabs == 2)
 }

@@ -11,6 +11,23 @@ pub data Promise { seller: Seller, plan: List<Move> }
 
 Promise is Json
 
+// Why a promise can't be made. The first is for another night, and the rest are for tonight.
+pub type Hitch = no_night_left | night_is_over | promised_already | no_way
+
+// Returns false if the night has a promise already.
+pub fn add_promise(edit all: Map<Seed, Promise>, night: Seed, promise: Promise) -> Bool {
+  claim result == not (old all).has(night)
+  claim if result { all.get(night) == promise }
+
+  // No promise is ever replaced or lost, and no other night gets one.
+  claim every other, made in old all { all.get(other) == made }
+  claim every other, _ in all { other == night or (old all).has(other) }
+
+  if all.has(night) { return false }
+  all[night] = promise
+  true
+}
+
 // The search finds no way on about one night in five, and trying those could take over a minute
 // once the rest are taken. So slow/chart_ways.stet has tried them all beforehand. Each night has a
 // character, which is '0' plus a bit for each seller whose favor it found a way to do.

@@ -1,6 +1,7 @@
 // The short phrases that explain the rules as you run into them.
 import ../rules/cast { Boat, Seller }
 import ../rules/market { Market, Topic }
+import ../rules/promises { Hitch }
 import ../rules/setting { Time, turns_in_night }
 import ../rules/terms { Refusal }
 
@@ -47,5 +48,14 @@ pub fn excuse(refusal: Refusal, seller: Seller) -> Text {
     :cannot_make(amount) => "{seller.title} can’t count out exactly {amount}."
     :nothing_to_break => "{seller.title} has no such coin to break."
     :uneven => "It takes smaller coins that come to exactly the same."
+  }
+}
+
+pub fn why_not(hitch: Hitch) -> Str {
+  match hitch {
+    :no_night_left => "There’s no night left for this promise. Each is begun or promised already, or Grandmother sees no way in it."
+    :night_is_over => "The night is over, so it’s too late to promise this for tonight."
+    :promised_already => "Tonight has a promise already."
+    :no_way => "Grandmother sees no way to do this favor and win tonight, even from dusk."
   }
 }
