@@ -27,6 +27,7 @@ pub live nights_begun = @saved.value.nights_begun()
 pub live book = @saved_book.value
 pub live picked_up = @book.picked_up(@seed)
 pub live promise = @saved_promises.value.get(@seed)
+pub live nights_promised = promises.in_order(@saved_promises.value)
 
 // It's the book that keeps the tenth ending, so an older page can still read the collection.
 pub live endings_found = @collection.value + if @book.is_full() { [Ending.who_you_met] } else { [] }

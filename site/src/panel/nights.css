@@ -1,4 +1,4 @@
-.begun, .collection { margin-top: 0.9rem; font-size: 0.8rem; color: var(--muted-foreground); }
+.begun, .with-promise, .collection { margin-top: 0.9rem; font-size: 0.8rem; color: var(--muted-foreground); }
 p { margin: 0 0 0.3rem; }
 ul { display: flex; flex-wrap: wrap; gap: 0.3rem; margin: 0; padding: 0; list-style: none; }
 li { margin: 0; padding: 0.1rem 0.7rem; border: 1px dashed #564e8a; border-radius: 1rem; }

@@ -27,6 +27,10 @@ pub view Nights(on.close) {
           "Nights that you’ve begun: {game.nights_begun.map(seed => "{seed}").join(", ")}"
         </p>
       }
+      if not game.nights_promised.is_empty() {
+        listed = game.nights_promised.map(((seed, seller)) => "{seed} ({seller.title})")
+        <p class="with-promise">"Nights with a promise: {listed.join(", ")}"</p>
+      }
       <Collection/>
       <footer>
         <button type="button" on.click={on.close()}>"Cancel"</button>

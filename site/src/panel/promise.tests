@@ -80,6 +80,14 @@ fn hitch_of(tab: BrowserTab, seller: Seller) -> Text {
   tab.texts(css(".life.of-{seller.name} .favor [role=alert]"))[0]
 }
 
+// The lines of "Choose a night" that list nights, whether begun or promised.
+fn nights_listed(tab: BrowserTab) -> List<Text> {
+  tab.click("Night {tab.address().cut('=').1 else "1"}")
+  lines = tab.texts(css("dialog p")).filter(line => line.starts_with("Nights"))
+  tab.click("Cancel")
+  lines
+}
+
 fn all_saved(tab: BrowserTab) -> List<Text?> {
   ["progress", "book", "endings", "promises"].map(key => tab.stored(:local, key))
 }
@@ -126,6 +134,7 @@ test "a sale that's been made is ticked at once, even in the air, and the promis
 test "tonight's promise shows in both tabs, and neither can replace it" {
   set_time_limit(2m)
   (tab, other) = (open_with_favors(13), open_tab("/?night=13"))
+  expect nights_listed(other) == []
   promise_tonight(tab, :noi)
   expect tab.is_visible(pineapple_promised) and other.is_visible(pineapple_promised)
   saved = all_saved(tab)
@@ -139,6 +148,7 @@ test "tonight's promise shows in both tabs, and neither can replace it" {
   press_beside(other, :daeng, "Promise it")
   expect other.address() == "/?night=14" and other.is_visible("9:00 pm")
   expect other.is_visible("Promised: a mango for Madam Daeng")
+  expect nights_listed(other) == ["Nights with a promise: 13 (Auntie Noi), 14 (Madam Daeng)"]
 }
 
 test "a night that's over can't be promised until it's tried again" {
@@ -178,4 +188,22 @@ test "either button can be pressed from the keyboard, which gives the focus back
   wait(100ms)
   expect tab.is_visible(pineapple_promised) and tab.is_focused("Book")
   expect (tab.address() == "/?night=13") == (tabs == 2)
+}
+
+const saved_by_older_page = `[[13,{"seller":"noi","plan":[{"buy":["pineapple",{"ones":0,"twos":0,"holed":0,"fives":0,"tens":1,"twenties":0}]},{"sell":"pineapple"},{"buy":["limes",{"ones":0,"twos":0,"holed":0,"fives":0,"tens":1,"twenties":0}]},{"buy":["limes",{"ones":0,"twos":0,"holed":0,"fives":1,"tens":0,"twenties":0}]}]}]]`
+
+test "promised nights are listed by number, begun or not, and an old save keeps its own" {
+  set_time_limit(2m)
+  tab = open_with_favors(100)
+  tab.store(:local, "promises", saved_by_older_page)
+  promise_tonight(tab, :mali)
+  tab.visit("/?night=2")
+  wait_turns(tab, 1)
+  promise_tonight(tab, :lek)
+  tab.visit("/?night=13")
+  expect tab.is_visible(pineapple_promised)
+  expect nights_listed(tab) == [
+    "Nights that you’ve begun: 2",
+    "Nights with a promise: 2 (Little Lek), 13 (Auntie Noi), 100 (Mali)",
+  ]
 }

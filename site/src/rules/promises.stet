@@ -28,6 +28,14 @@ pub fn add_promise(edit all: Map<Seed, Promise>, night: Seed, promise: Promise) 
   true
 }
 
+// Each night that has a promise, in order of number, and whom the promise was made to.
+pub fn in_order(all: Map<Seed, Promise>) -> List<(Seed, Seller)> {
+  claim is_permutation(result, all.map((night, made) => (night, made.seller)))
+  claim every i in 1..result.size { result[i - 1].0 <= result[i].0 }
+
+  all.map((night, made) => (night, made.seller)).sorted_by(((night, _)) => night)
+}
+
 // The search finds no way on about one night in five, and trying those could take over a minute
 // once the rest are taken. So slow/chart_ways.stet has tried them all beforehand. Each night has a
 // character, which is '0' plus a bit for each seller whose favor it found a way to do.
