@@ -50,7 +50,8 @@ pub view Help(children: view(), on.close) {
       </dd>
       <dt>"Promises"</dt>
       <dd>
-        "Beside a favor, “Promise it” opens a fresh night that can be won with that sale made. The promise stays with that night, is ticked while the sale stands, and changes no rule. Grandmother’s advice keeps it if you follow her from dusk, and she tells you if she sees only a way to the coin."
+        "Beside a favor, “Promise it” opens a fresh night that can be won with that sale made. “Promise for tonight” gives your word for the night that’s open, and takes no turn. The book says why if it can’t: the night is over, it has a promise already, or Grandmother sees no way in it. "
+        "A promise stays with its night, is ticked while the sale stands, and changes no rule. Grandmother’s advice keeps it if you follow her from dusk, and she tells you if she sees only a way to the coin, so a late promise may mean starting over. Press the night’s number to see which nights have one."
       </dd>
     </dl>
     children()

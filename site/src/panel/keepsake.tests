@@ -237,6 +237,7 @@ test "How to play explains the book, favors and promises" {
   tab.click("How to play")
   expect tab.texts(css(".customs dt"))[6..] == ["The book", "Favors", "Promises"]
   expect tab.has_text(css(".customs"), "as it stood at that night’s first turn")
+  expect tab.has_text(css(".customs"), "“Promise for tonight” gives your word for the night")
 }
 
 test "in any window the book fits, and Tab reaches each promise's button clear of Close" {
