@@ -2,7 +2,10 @@
 """Tosses while the boats are still drifting. A page test never sees them under way, so this drives
 Chromium itself, and stops the animations' clock, as if the player were infinitely quick. It also
 reads the rings' styles, which a page test can't."""
-import functools, http.server, json, os, shutil, subprocess, sys, tempfile, threading
+import sys
+
+sys.dont_write_bytecode = True
+from support.chromium import call, evaluate, open_tab, run
 
 PLAY = """(async () => {
   const find = selector => document.querySelector(selector)
@@ -85,62 +88,10 @@ PLAY = """(async () => {
 })()"""
 
 
-def serve_site():
-    handler = functools.partial(http.server.SimpleHTTPRequestHandler, directory=os.environ["SITE"])
-    server = http.server.ThreadingHTTPServer(("127.0.0.1", 0), handler)
-    threading.Thread(target=server.serve_forever, daemon=True).start()
-    return f"http://127.0.0.1:{server.server_port}/"
-
-
-def start_chromium(profile):
-    path = os.environ.get("CHROME") or os.environ.get("CHROME_PATH") or shutil.which("chromium")
-    flags = ["--headless", "--remote-debugging-pipe", "--disable-background-networking"]
-    if os.getuid() == 0:
-        flags.append("--no-sandbox")  # It won't start as root without this.
-
-    # It takes commands on file descriptor 3, and answers on 4.
-    shell = ["sh", "-c", 'exec "$@" 3<&0 4>&1 >/dev/null 2>&1', "sh"]
-    command = [*shell, path, *flags, f"--user-data-dir={profile}"]
-    return subprocess.Popen(command, stdin=subprocess.PIPE, stdout=subprocess.PIPE)
-
-
-def wait_for(browser, is_wanted):
-    text = b""
-    while byte := browser.stdout.read(1):
-        if byte != b"\0":
-            text += byte
-        elif is_wanted(message := json.loads(text)):
-            return message
-        else:
-            text = b""
-    sys.exit("Chromium stopped, or ran out of time")
-
-
-def call(browser, session, method, **params):
-    message = {"id": 1, "method": method, "params": params, **session}
-    browser.stdin.write(json.dumps(message).encode() + b"\0")
-    browser.stdin.flush()
-    return wait_for(browser, lambda reply: "id" in reply)["result"]
-
-
 def play(browser, url):
-    tab = call(browser, {}, "Target.createTarget", url="about:blank")
-    session = call(browser, {}, "Target.attachToTarget", flatten=True, **tab)
-    call(browser, session, "Page.enable")
-    call(browser, session, "Page.navigate", url=url)
-    wait_for(browser, lambda event: event.get("method") == "Page.loadEventFired")
-    call(browser, session, "Animation.setPlaybackRate", playbackRate=0)
-    answer = call(
-        browser, session, "Runtime.evaluate", expression=PLAY, awaitPromise=True, returnByValue=True
-    )
-    call(browser, {}, "Browser.close")
-    return answer.get("exceptionDetails") or answer["result"]["value"]
+    tab = open_tab(browser, url)
+    call(browser, tab, "Animation.setPlaybackRate", playbackRate=0)
+    return evaluate(browser, tab, PLAY)
 
 
-with tempfile.TemporaryDirectory(ignore_cleanup_errors=True) as folder:
-    with start_chromium(folder) as chromium:
-        deadline = threading.Timer(240, chromium.kill)
-        deadline.daemon = True
-        deadline.start()
-        faults = play(chromium, serve_site())
-sys.exit(f"failed: {faults}" if faults else 0)
+run(play)
