@@ -38,7 +38,7 @@ pub fn promise_favor(seller: Seller) -> Bool {
 
 // Any coins in the air land, so that a sale that was just made is ticked at once.
 pub fn promise_tonight(seller: Seller) {
-  game.promise_tonight(seller)
+  await game.promise_tonight(seller)
   playback.skip()
 }
 

@@ -10,6 +10,8 @@ import ./rules/progress { Progress }
 import ./rules/promises { Hitch, Promise, add_promise, find_night, promise_partway }
 import ./words/endings { Ending, endings_of }
 
+const catch_up_time = 50ms
+
 live saved = storage.slot("progress", Progress {})
 live collection = storage.slot("endings", List<Ending>())
 
@@ -78,6 +80,9 @@ pub fn promise_tonight(seller: Seller) {
   if @promise is not none { fail Hitch.promised_already }
   (number, played) = (@seed, @turns.map(turn => turn.move))
   made = promise_partway(number, seller, played, @market) else fail Hitch.no_way
+
+  // A browser tells a tab of another's saves only while it's idle, and the search may have been long.
+  await sleep(catch_up_time)
   is_added = @saved_promises.change(all => add_promise(edit all, number, made))
   if not is_added { fail Hitch.promised_already }
 }

@@ -66,8 +66,8 @@ view Favor(seller: Seller, on.promise) {
   }
 
   fn promise_tonight() {
-    commands.promise_tonight(seller) catch reason { return explain(reason) }
-    on.promise()
+    await commands.promise_tonight(seller) catch reason { return explain(reason) }
+    await on.promise()
   }
 
   <div id="favor-{seller.name}" class="favor">
@@ -81,7 +81,7 @@ view Favor(seller: Seller, on.promise) {
     if not game.book.has_page(seller) {
       <div class="promise-buttons">
         <button class="primary small" on.click={promise_it()}>"Promise it"</button>
-        <button class="small" on.click={promise_tonight()}>"Promise for tonight"</button>
+        <button class="small" on.click={await promise_tonight()}>"Promise for tonight"</button>
       </div>
     }
     if @hitch is some(hitch) { <p class="hitch" role="alert">{phrases.why_not(hitch)}</p> }

@@ -151,6 +151,34 @@ test "tonight's promise shows in both tabs, and neither can replace it" {
   expect nights_listed(other) == ["Nights with a promise: 13 (Auntie Noi), 14 (Madam Daeng)"]
 }
 
+test "of two tabs that promise tonight at the same moment, one is refused" {
+  set_time_limit(2m)
+  (tab, other) = (open_with_favors(13), open_tab("/?night=13"))
+  for each_tab in [tab, other] { each_tab.click("Book") }
+  press_beside(tab, :noi, "Promise for tonight")
+  wait(10ms)
+  press_beside(other, :daeng, "Promise for tonight")
+  expect other.count(css(".hitch")) == 0
+  wait(100ms)
+  expect tab.count(css(".book")) == 0
+    and hitch_of(other, :daeng) == "Tonight has a promise already."
+  expect tab.is_visible(pineapple_promised) and other.is_visible(pineapple_promised)
+}
+
+test "a promise is made for the night in which it was pressed, though the book is closed at once" {
+  set_time_limit(2m)
+  tab = open_with_favors(13)
+  tab.click("Book")
+  press_beside(tab, :noi, "Promise for tonight")
+  tab.click("Close")
+  tab.click("Night 13")
+  tab.type("Night number", "7")
+  tab.click("Start at dusk")
+  wait(100ms)
+  expect tab.count(css(".promised")) == 0
+  expect nights_listed(tab) == ["Nights with a promise: 13 (Auntie Noi)"]
+}
+
 test "a night that's over can't be promised until it's tried again" {
   set_time_limit(2m)
   tab = open_with_favors(1)
