@@ -81,7 +81,7 @@ pub fn promise_tonight(seller: Seller) {
   (number, played) = (@seed, @turns.map(turn => turn.move))
   made = promise_partway(number, seller, played, @market) else fail Hitch.no_way
 
-  // A browser tells a tab of another's saves only while it's idle, and the search may have been long.
+  // A tab hears of another's saves only while it's idle, which it wasn't during the search.
   await sleep(catch_up_time)
   is_added = @saved_promises.change(all => add_promise(edit all, number, made))
   if not is_added { fail Hitch.promised_already }
