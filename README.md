@@ -41,7 +41,7 @@ Keeping the coins large has a limit: from 15 coins on, a tin may cover the name 
 
 **What falls short stays on the bed.** It's proved that a toss loses a coin exactly when it's beyond the easy reach and has three or more, that the coin is its smallest, and that no turn removes or moves a sunken coin. A coin that's thrown counts as paid, so it's proved that your purse changes by just the price or the offer, less what falls short on its way to you. If the lucky coin sinks, the night is lost.
 
-**Change is given in the fewest coins.** It's proved that any change, to you or to another seller, is exact, and that no other handful from that tin has fewer coins. What you're paid for a sale is the fewest that leave out the lucky coin. Every refusal is proved to be true, so you're told that a seller can't count something out only if no such handful would do. Putting a refusal into words is only tested.
+**Change is given in the fewest coins.** It's proved that any change, to you or to another seller, is exact, and that no other handful from that tin has fewer coins. What you're paid for a sale is the fewest that leave out the lucky coin. When a move is refused, the reason is proved to be true, so you're told that a seller can't count something out only if no such handful would do. Putting a refusal into words is only tested.
 
 **Only Somchai overpays.** It's proved that the errand that's due is run exactly when the night goes on, the buyer is within reach and has the money, and, for Somchai, he hasn't yet paid just a candle's price. The buyer pays by habit: Daeng with her largest coin if that's enough, and otherwise as near to the price as can be. Only if no handful makes the change does Somchai let Mali keep it, or anyone else go without.
 
@@ -63,21 +63,31 @@ It's proved that an errand is run at the range that's worked out for its hour: o
 
 **Every night can be won.** This is checked each time that a night is dealt: a search proposes a plan, and the night is used only if replaying that plan wins. So it's proved that any night that's dealt starts with the one lucky coin in Noi's tin, and has a plan whose moves are all allowed and bring it home. That the dealing finds such a night is tested, for all 9,999 seeds, along with the coin's being three boats away. If 60 deals all failed, a seed would get a spare night, and none does. That test also fails if any seed's night changes, since links and saves rely on it. It runs the rules as native code. To run it on the page's JavaScript, which takes some three minutes, use `stet test site/src/rules/night.tests --js`.
 
-**A promised night can be won with its favor done.** This is checked each time that a promise is made, by replaying the plan that's saved with it. So it's proved that any night that's found has a plan whose moves are all allowed, make the sale and bring the coin home, and that it's none of the nights that the page gives as taken. A promise for tonight is proved to have such a plan too, from dusk, whatever has been played. That a night is found, that it's the first in order, that tonight's plan goes on from your turns where it can, and that Grandmother then keeps to the plan, are only tested.
+**A promised night can be won with its favor done.** This is checked each time that a promise is made, by replaying its plan. So it's proved, for both buttons, that the plan starts at dusk, makes only allowed moves, makes the sale and brings the coin home. If you promise partway through a night, keeping it may take starting over. "Promise it" is also proved to pass over the nights that it's told are begun or promised.
+
+The rest is only tested: listing those nights, finding a way at all, taking the first night in order, going on from your turns where that's possible, and Grandmother's keeping to the plan.
 
 For "Promise it", the search finds a way on 75% to 92% of nights, depending on the favor. rules/ways.txt charts which, so a promise takes one search however many nights are taken: at most a quarter of a second, as measured by hand in Chromium with some 7,500 nights begun. A test compares 99 nights of the chart with the search, and slow/chart_ways.stet says how to write it again if the search changes. A stale chart could pass over a night, but couldn't promise a bad one.
 
-"Promise for tonight" has one night to try, so it looks harder, first from this turn and then from dusk. At dusk it finds a way on 96% to 99% of nights, depending on the favor. It can miss one, as Grandmother can, so a favor that's refused now may be accepted a few turns later. The slowest refusals of all 9,999 nights, one turn in, took under a second, as measured by hand in Chromium.
+"Promise for tonight" has one night to try, so it looks harder, first from this turn and then from dusk. At dusk it finds a way on 96% to 99% of nights, depending on the favor. A refusal doesn't mean that there's no way. At dusk in nights 1 to 300, at least 26 of the 38 favors that it refused could have been done. One that's refused now may be accepted a turn later. The slowest refusals of all 9,999 nights, one turn in, took under a second, as measured by hand in Chromium.
 
-**A night has one promise at most, which is never replaced.** Both buttons save through one function. It's proved to add a promise exactly when that night has none, and to change no other. The list for "Choose a night" is proved to have each promise once, in order of number. That a second tab is refused is only tested, in Chromium too, where test/rival_promises.py keeps one tab busy while the other promises. So are the other refusals, and that promising for tonight takes no turn, moves no coin and leaves the diary alone.
+**A night has one promise at most, which is never replaced.** This is proved for one tab: a promise is added exactly when that night has none, and no other promise changes. Between tabs it's only tested, and it can fail if two save at nearly the same moment (see "Saving", below). test/rival_promises.py checks that "Promise for tonight" is refused if another tab promised while this one was busy.
 
-**The book never loses anything, skips a confidence, or has a page that wasn't earned.** It's proved that nothing that's done to the book lowers a count or removes a page. When a night is written into it, it's proved that each count becomes the further of the book's and the night's, and grows by no more than that night's purchases. It's also proved that the book gains a page exactly when the night is won, the sale was made and all of the seller's confidences are in, and that it notes for the ending just the pages that are new, and the tenth ending only if they fill it. Counting the purchases is only tested, against a plain list of the lines told, and so is that the page writes a night in at just the move that ends it.
+The list for "Choose a night" is proved to have each promise once, in order of number. The reasons for refusing a promise are only tested, and so is that promising for tonight takes no turn, moves no coin and leaves the diary alone.
 
-**What a diary says of a turn never changes while that turn stands.** A diary is worked out from the night's turns and from where it picked up. It's proved that ending a night changes where no night picked up, and that beginning one changes only its own. That the page picks up only at a first turn is only tested, with two tabs and with an old save.
+**The book never loses anything, skips a confidence, or has a page that wasn't earned.** It's proved that no change to the book lowers a count or removes a last page, and that when a night is written into the book:
 
-All of this relies on the browser's storage. If that's full, the page says so and plays on, and a reload loses what wasn't saved. It has no lock, so two tabs that save within a few milliseconds of each other could lose one of the saves. For "Promise it", that gap includes its search.
+- each seller's count becomes the book's or the night's, whichever is further on, and grows by no more than that night's purchases from her
+- her last page is added exactly when the night is won, the sale was made and all of her confidences are in
+- just the new pages are noted for the ending, with the tenth ending if they fill the book
 
-**Where the proofs stop.** They cover calls that return, so they don't rule out a panic, though every deal is proved to toss only coins that its tins have. They say nothing of handfuls so large that their worth overflows. The claims share with the code the tables of prices, goods, rain, favors and confidences, where the boats are, how distance is measured, where a coin sinks, and which errand is due, so those are only tested.
+Counting the purchases is only tested, against a plain list of the lines told. So is writing a night in at just the move that ends it.
+
+**What a diary says of a turn never changes while that turn stands.** A diary is worked out from the night's turns and from where it picked up. It's proved that beginning a night sets that place for it alone, and that ending a night never moves it, for any night. That it's set at a first turn and at no other is only tested, with two tabs and with an old save.
+
+**Saving.** The rules for promises, the book and the diary rely on the browser's storage, which no proof covers. If it's full, the page says so and plays on, and a reload loses what wasn't saved. It has no lock, so if two tabs save within a few milliseconds of each other, one save can be lost with no message. For "Promise it", that gap includes its whole search. A promise that was accepted can be lost or replaced in this way, as REVIEWS.md shows.
+
+**Where the proofs stop.** They cover calls that return, so they don't rule out a panic, though every deal is proved to toss only coins that its tins have. They say nothing of handfuls so large that their worth overflows. The claims share with the code the tables of prices, goods, rain, favors and confidences, where the boats are, how distance is measured, where a coin sinks, which errand is due, whether a good has been sold, and whether the book is full, so those are only tested.
 
 It's proved that recording one night's turns leaves the other nights' alone. Keeping them in the browser is only tested, and so are the stories and endings, Grandmother's advice, and the controls. No test checks how the animation looks or how the coins sound.
 
