@@ -1,5 +1,5 @@
-import test_tabs { BrowserTab, css, role }
-import ../playing { open_night, wait_turns }
+import test_tabs { BoundingBox, BrowserTab, css, role }
+import ../playing { open_night, wait_turns, windows }
 
 with test_tabs
 
@@ -36,4 +36,33 @@ test "ten clicks in one place each pick a night, and erase none" {
   expect tab.texts(css(".now b")) == ["9:30 pm"]
   tab.visit("/?night=24")
   expect tab.texts(css(".now b")) == ["10:30 pm"]
+}
+
+// Notes where each button is, and fails if it has been anywhere else, or another has been there.
+// The button that sets out counts as one, whichever words it has.
+fn note_places(tab: BrowserTab, edit places: Map<Text, BoundingBox>) {
+  boxes = tab.bounding_boxes(css("dialog button"))
+  for i, label in tab.texts(css("dialog button")) {
+    name = label.replace("Carry on", "Start at dusk")
+    expect places.get_or_insert(name, boxes[i]) == boxes[i]
+    for other, place in places { expect other == name or not place.overlaps(boxes[i]) }
+  }
+}
+
+test "in any window, each button has a place of its own, whatever is picked or typed" {
+  set_time_limit(4m)
+  tab = open_with_two_begun()
+  for (width, height) in windows[..] + [(390, 844), (320, 568), (545, 800)] {
+    tab.resize(width, height)
+    var places = Map<Text, BoundingBox>()
+    for typed in ["24", "25", "", "0", "limes"] {
+      tab.type("Night number", typed)
+      tab.hover("Pick for me")  // A short window has to scroll back down to the buttons.
+      note_places(tab, edit places)
+      tab.click("Pick for me")
+      note_places(tab, edit places)
+    }
+
+    expect places.size == 4 and not tab.overflows_horizontally(css("dialog"))
+  }
 }
