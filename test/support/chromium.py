@@ -40,13 +40,17 @@ def call(browser, session, method, **params):
     return wait_for(browser, lambda reply: "id" in reply)["result"]
 
 
-def open_tab(browser, url):
-    tab = call(browser, {}, "Target.createTarget", url="about:blank")
+def open_tab(browser, url, **options):
+    tab = call(browser, {}, "Target.createTarget", url="about:blank", **options)
     session = call(browser, {}, "Target.attachToTarget", flatten=True, **tab)
     call(browser, session, "Page.enable")
+    visit(browser, session, url)
+    return session
+
+
+def visit(browser, session, url):
     call(browser, session, "Page.navigate", url=url)
     wait_for(browser, lambda event: event.get("method") == "Page.loadEventFired")
-    return session
 
 
 def evaluate(browser, session, code):
