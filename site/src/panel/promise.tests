@@ -165,6 +165,24 @@ test "of two tabs that promise tonight at the same moment, one is refused" {
   expect tab.is_visible(pineapple_promised) and other.is_visible(pineapple_promised)
 }
 
+test "of two presses that overlap in one book, each stands, or is refused while it's still open" {
+  set_time_limit(2m)
+  tab = open_with_favors(13)
+  tab.click("Book")
+  press_beside(tab, :noi, "Promise for tonight")
+  wait(10ms)
+  is_for_tonight = each(true, false)
+  press_beside(tab, :daeng, if is_for_tonight { "Promise for tonight" } else { "Promise it" })
+  wait(200ms)
+  if is_for_tonight {
+    expect hitch_of(tab, :daeng) == "Tonight has a promise already."
+    expect tab.is_visible(pineapple_promised)
+  } else {
+    expect tab.count(css(".book")) == 0
+    expect nights_listed(tab) == ["Nights with a promise: 13 (Auntie Noi), 14 (Madam Daeng)"]
+  }
+}
+
 test "a promise is made for the night in which it was pressed, though the book is closed at once" {
   set_time_limit(2m)
   tab = open_with_favors(13)
