@@ -21,11 +21,11 @@ Any turn can be taken back, with no redo, and Grandmother will suggest a move if
 
 **Favors.** Once the book has all of a seller's confidences, counting that night's, a win in which you made the sale that she'd like earns her last page. The win that earns the sixth page brings the tenth ending. A page is earned once, so if you take that win back and make it again, the book still has the page and the ending doesn't announce it again.
 
-**Promises.** "Promise it" opens a night that can be won with the favor done. It looks from the night after this one, wraps after 9,999, and comes to this one last. It passes over nights that are begun or promised, or where no way is found.
+**Promises.** "Promise it" opens a night that can be won with the favor done. It looks from the night after this one, wraps after 9,999, and comes to this one last. It passes over nights that are begun or promised, even by another window while it was looking, or where no way is found.
 
 "Promise for tonight" makes the promise for the night that's open, and closes the book. It takes no turn, moves no coin and leaves the diary as it was, and a sale that's been made already counts. It's refused, with the reason beside the favor, if the night is over, if it has a promise already, or if no way is found to win it with the favor done. A way from dusk is enough, so a promise that's made late may take starting over to keep.
 
-A night has one promise at most, which stays with it for good and changes no rule of play. There Grandmother suggests moves that keep it, and says so if she sees only a way to the coin. "Choose a night" lists the nights with a promise in order of number, begun or not.
+However presses overlap, in one window or several, each promise stands or is refused with its reason in the open book. A night has one promise at most, which stays with it for good and changes no rule of play. There Grandmother suggests moves that keep it, and says so if she sees only a way to the coin. "Choose a night" lists the nights with a promise in order of number, begun or not.
 
 The browser keeps the book and the promises, and all of its tabs share them. A save from before the book has an empty one, which is what its nights picked up from. The rules below say how the book, the diary and a promise are kept true.
 
@@ -67,11 +67,11 @@ It's proved that an errand is run at the range that's worked out for its hour: o
 
 The rest is only tested: listing those nights, finding a way at all, taking the first night in order, going on from your turns where that's possible, and Grandmother's keeping to the plan.
 
-For "Promise it", the search finds a way on 75% to 92% of nights, depending on the favor. rules/ways.txt charts which, so a promise takes one search however many nights are taken: at most a quarter of a second, as measured by hand in Chromium with some 7,500 nights begun. A test compares 99 nights of the chart with the search, and slow/chart_ways.stet says how to write it again if the search changes. A stale chart could pass over a night, but couldn't promise a bad one.
+For "Promise it", the search finds a way on 75% to 92% of nights, depending on the favor. rules/ways.txt charts which, so a promise takes one search however many nights are taken, and another only if a second window takes its night meanwhile. A search is at most a quarter of a second, as measured by hand in Chromium with some 7,500 nights begun. A test compares 99 nights of the chart with the search, and slow/chart_ways.stet says how to write it again if the search changes. A stale chart could pass over a night, but couldn't promise a bad one.
 
 "Promise for tonight" has one night to try, so it looks harder, first from this turn and then from dusk. At dusk it finds a way on 96% to 99% of nights, depending on the favor. A refusal doesn't mean that there's no way. At dusk in nights 1 to 300, at least 26 of the 38 favors that it refused could have been done. One that's refused now may be accepted a turn later. The slowest refusals of all 9,999 nights, one turn in, took under a second, as measured by hand in Chromium.
 
-**A night has one promise at most, which is never replaced.** This is proved for one tab: a promise is added exactly when that night has none, and no other promise changes. Between tabs it's only tested, and it can fail if two save at nearly the same moment (see "Saving", below). test/rival_promises.py checks that "Promise for tonight" is refused if another tab promised while this one was busy.
+**A promise that was accepted is never lost or replaced by another window's.** It's proved that a promise is added exactly when that night has none, and that no other promise changes. That each window adds to the newest promises is only tested. They save one at a time, under the lock in tab_lock.stet, and each waits until it has heard of the save before. The three scripts about promises in test/ press both buttons in up to three windows of Chromium, some of which are busy or hear late, and check that just the accepted promises stand.
 
 The list for "Choose a night" is proved to have each promise once, in order of number. The reasons for refusing a promise are only tested, and so is that promising for tonight takes no turn, moves no coin and leaves the diary alone.
 
@@ -85,7 +85,7 @@ Counting the purchases is only tested, against a plain list of the lines told. S
 
 **What a diary says of a turn never changes while that turn stands.** A diary is worked out from the night's turns and from where it picked up. It's proved that beginning a night sets that place for it alone, and that ending a night never moves it, for any night. That it's set at a first turn and at no other is only tested, with two tabs and with an old save.
 
-**Saving.** The rules for promises, the book and the diary rely on the browser's storage, which no proof covers. If it's full, the page says so and plays on, and a reload loses what wasn't saved. It has no lock, so if two tabs save within a few milliseconds of each other, one save can be lost with no message. For "Promise it", that gap includes its whole search. A promise that was accepted can be lost or replaced in this way, as REVIEWS.md shows.
+**Saving.** The rules for promises, the book and the diary rely on the browser's storage, which no proof covers. If it's full, the page says so and plays on, and a reload loses what wasn't saved. Only promises are saved under a lock, so if two tabs save turns, the book or endings within a few milliseconds of each other, one save can be lost with no message. The same goes for promises in a browser that refuses IndexedDB, or beside a tab that still runs a page from before the lock. A window waits a second or so to hear of the last promise, and then takes it that the storage was cleared or full, and goes on.
 
 **Where the proofs stop.** They cover calls that return, so they don't rule out a panic, though every deal is proved to toss only coins that its tins have. They say nothing of handfuls so large that their worth overflows. The claims share with the code the tables of prices, goods, rain, favors and confidences, where the boats are, how distance is measured, where a coin sinks, which errand is due, whether a good has been sold, and whether the book is full, so those are only tested.
 
@@ -100,6 +100,7 @@ It's proved that recording one night's turns leaves the other nights' alone. Kee
 | picture/ | The SVG scene |
 | panel/ | The controls and dialogs |
 | game, draft, playback, advice and sound | The page's state, which commands.stet ties together |
+| tab_lock.stet | The lock under which promises are saved |
 | app.stet | The layout and the keys |
 
 It uses Stet's look, icons, dialog, tabs, tooltips, shortcuts and extra/zoomable. It leaves out toasts, since what a seller says or refuses should stay on the screen until your next move.

@@ -78,9 +78,18 @@ def begin_night_meanwhile(browser, url, windows):
     return [] if end == ({14: "daeng"}, "Nights that you’ve begun: 13") else [end]
 
 
+def promise_without_lock(browser, url, windows):
+    open_books(browser, url, windows[:1], [13])
+    evaluate(browser, windows[0], 'indexedDB.open = () => { throw new DOMException("refused") }')
+    answers = press_together(browser, [(windows[0], "noi", TONIGHT, 0)])
+    end = (answers, promises_listed(browser, url, windows[0]))
+    return [] if end == (["made"], {13: "noi"}) else [end]
+
+
 def race(browser, url):
     windows = open_windows(browser, url, 3)
-    return overlap_presses(browser, url, windows) + begin_night_meanwhile(browser, url, windows)
+    trials = [overlap_presses, begin_night_meanwhile, promise_without_lock]
+    return [fault for trial in trials for fault in trial(browser, url, windows)]
 
 
 run(race)

@@ -1,4 +1,4 @@
-import test_tabs { BrowserTab, css, open_tab }
+import test_tabs { BrowserTab, css, open_tab, wait }
 import ./playing {
   buy, open_night, open_with_favors, play_moves, promise_favor, promise_tonight, skip_ahead, toss,
   wait_turns,
@@ -79,6 +79,7 @@ test "Noi's favor is promised from the ending, and her advice keeps it" {
 
   tab.click("Open the book")
   tab.click("Promise it")
+  wait(100ms)
   expect tab.count(css("dialog")) == 0
   tab.reload()
   expect tab.is_visible("Night 4") and tab.is_visible("9:00 pm")
@@ -130,6 +131,7 @@ test "she says so when she sees only a way to the coin, and suggests that" {
 }
 
 test "advice is put away when another tab promises the night" {
+  set_time_limit(2m)
   tab = open_night(13)
   tab.click(question)
   expect tab.count(css(".advice")) == 1

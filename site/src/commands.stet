@@ -28,12 +28,9 @@ pub fn start(seed: Seed) {
   game.return_to_dusk()
 }
 
-// Returns false if there's no night to promise it for.
-pub fn promise_favor(seller: Seller) -> Bool {
-  seed = game.promise_favor(seller) else return false
-  start(seed)
+pub fn promise_favor(seller: Seller) {
+  start(await game.promise_favor(seller))
   Window.scroll_into_view("stage")
-  true
 }
 
 // Any coins in the air land, so that a sale that was just made is ticked at once.

@@ -8,9 +8,8 @@ import ./rules/market { Market, Move, Turn }
 import ./rules/night { Night, Seed }
 import ./rules/progress { Progress }
 import ./rules/promises { Hitch, Promise, add_promise, find_night, promise_partway }
+import ./tab_lock { with_lock }
 import ./words/endings { Ending, endings_of }
-
-const catch_up_time = 50ms
 
 live saved = storage.slot("progress", Progress {})
 live collection = storage.slot("endings", List<Ending>())
@@ -66,12 +65,17 @@ pub fn open(chosen: Seed) { @seed = chosen }
 
 pub fn return_to_dusk() { save([]) }
 
-// Returns the night that the favor is now promised for, or none if there's no such night.
-pub fn promise_favor(seller: Seller) -> Seed? {
-  taken = Set.of(@nights_begun + @saved_promises.value.keys())
-  (number, made) = try find_night(seller, @seed, taken)
-  @saved_promises.change(all => { _ = add_promise(edit all, number, made) })
-  number
+// Returns the night that the favor is now promised for, or fails if there's no such night.
+pub fn promise_favor(seller: Seller) -> Seed {
+  current = @seed
+  loop {
+    taken = Set.of(@nights_begun + @saved_promises.value.keys())
+    (number, made) = find_night(seller, current, taken) else fail Hitch.no_night_left
+
+    // Another tab may have begun or promised that night during the search.
+    is_added = await with_lock(() => not @nights_begun.has(number) and save_promise(number, made))
+    if is_added { return number }
+  }
 }
 
 // Fails with the reason if the promise can't be made.
@@ -80,11 +84,12 @@ pub fn promise_tonight(seller: Seller) {
   if @promise is not none { fail Hitch.promised_already }
   (number, played) = (@seed, @turns.map(turn => turn.move))
   made = promise_partway(number, seller, played, @market) else fail Hitch.no_way
+  if not await with_lock(() => save_promise(number, made)) { fail Hitch.promised_already }
+}
 
-  // A tab hears of another's saves only while it's idle, which it wasn't during the search.
-  await sleep(catch_up_time)
-  is_added = @saved_promises.change(all => add_promise(edit all, number, made))
-  if not is_added { fail Hitch.promised_already }
+// Returns false if the night has a promise already.
+fn save_promise(number: Seed, made: Promise) -> Bool {
+  @saved_promises.change(all => add_promise(edit all, number, made))
 }
 
 // Returns none if the move is refused.

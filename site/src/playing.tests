@@ -127,6 +127,7 @@ pub fn promise_favor(tab: BrowserTab, seller: Seller) {
   store_book(tab, [6, 6, 6, 3, 6, 3], Seller.all.filter(other => other != seller))
   tab.click("Book")
   press_beside(tab, seller, "Promise it")
+  wait(100ms)
 }
 
 // Presses one of the buttons beside her favor, in the book that's open.

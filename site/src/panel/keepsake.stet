@@ -52,22 +52,32 @@ view Life(seller: Seller, on.promise) {
   </section>
 }
 
+// Presses can overlap, since each takes a moment. The book closes once the last has its answer,
+// unless one of them was refused.
+var unanswered = 0
+var was_refused = false
+
 view Favor(seller: Seller, on.promise) {
   var hitch: Hitch? = none
 
   // The reason may appear below the edge of the book, or under its Close button.
   fn explain(reason: Hitch) {
     @hitch = reason
+    @was_refused = true
     Window.scroll_into_view("favor-{seller.name}")
   }
 
-  fn promise_it() {
-    if commands.promise_favor(seller) { on.promise() } else { explain(:no_night_left) }
-  }
+  fn promise(is_for_tonight: Bool) {
+    if @unanswered == 0 { @was_refused = false }
+    @unanswered += 1
+    on_exit(() => @unanswered -= 1)
+    if is_for_tonight {
+      await commands.promise_tonight(seller) catch reason { explain(reason) }
+    } else {
+      await commands.promise_favor(seller) catch reason { explain(reason) }
+    }
 
-  fn promise_tonight() {
-    await commands.promise_tonight(seller) catch reason { return explain(reason) }
-    await on.promise()
+    if @unanswered == 1 and not @was_refused { await on.promise() }
   }
 
   <div id="favor-{seller.name}" class="favor">
@@ -80,8 +90,8 @@ view Favor(seller: Seller, on.promise) {
     </p>
     if not game.book.has_page(seller) {
       <div class="promise-buttons">
-        <button class="primary small" on.click={promise_it()}>"Promise it"</button>
-        <button class="small" on.click={await promise_tonight()}>"Promise for tonight"</button>
+        <button class="primary small" on.click={await promise(false)}>"Promise it"</button>
+        <button class="small" on.click={await promise(true)}>"Promise for tonight"</button>
       </div>
     }
     if @hitch is some(hitch) { <p class="hitch" role="alert">{phrases.why_not(hitch)}</p> }

@@ -146,6 +146,7 @@ test "tonight's promise shows in both tabs, and neither can replace it" {
   }
 
   press_beside(other, :daeng, "Promise it")
+  wait(100ms)
   expect other.address() == "/?night=14" and other.is_visible("9:00 pm")
   expect other.is_visible("Promised: a mango for Madam Daeng")
   expect nights_listed(other) == ["Nights with a promise: 13 (Auntie Noi), 14 (Madam Daeng)"]
@@ -195,6 +196,17 @@ test "a promise is made for the night in which it was pressed, though the book i
   wait(100ms)
   expect tab.count(css(".promised")) == 0
   expect nights_listed(tab) == ["Nights with a promise: 13 (Auntie Noi)"]
+}
+
+test "where nothing can be saved, a promise doesn't wait for ever to hear of the one before" {
+  set_time_limit(2m)
+  tab = open_with_favors(13)
+  tab.set_storage_full(true)
+  promise_tonight(tab, :noi)
+  tab.click("Book")
+  press_beside(tab, :daeng, "Promise it")
+  wait(2s)
+  expect nights_listed(tab) == ["Nights with a promise: 13 (Auntie Noi), 14 (Madam Daeng)"]
 }
 
 test "a night that's over can't be promised until it's tried again" {
