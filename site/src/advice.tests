@@ -13,6 +13,10 @@ const question = "What would Grandmother do?"
 
 const only_the_coin = "“I can’t see a way to keep your promise from here, only to the coin.”"
 
+const not_yet = "“I can’t see a way yet. Wait a turn and ask me again, or take back a turn or two.”"
+
+const too_late = "“I can’t see a way from here. Take back a turn or two.”"
+
 // Asks her and does as she says, and returns what she said.
 fn take_advice(tab: BrowserTab) -> List<Text> {
   tab.click(question)
@@ -54,6 +58,17 @@ test "she says so when it's too late, until you take turns back" {
   expect tab.has_text(css(".advice"), "I can’t see a way")
   tab.click("Take back")
   expect tab.count(css(".advice")) == 0
+}
+
+test "she says that waiting may do, until there are three turns left" {
+  set_time_limit(2m)
+  tab = open_night(90)
+  way = "“This, child. It could be home in 11 turns.”"
+  for (waits, words) in [(1, not_yet), (3, way), (10, not_yet), (1, too_late)] {
+    wait_turns(tab, waits)
+    tab.click(question)
+    expect tab.texts(css(".advice")) == [words]
+  }
 }
 
 test "she sees a win on the last turn that takes two coins to pay for" {
