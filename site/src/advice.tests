@@ -6,6 +6,7 @@ import ./playing {
 import ./rules/cast { Seller }
 import ./rules/night { Night }
 import ./rules/samples { careless_night, night_1_win, night_2_win, night_3_win }
+import ./rules/setting { turns_in_night }
 
 with test_tabs
 
@@ -69,6 +70,27 @@ test "she says that waiting may do, until there are three turns left" {
     tab.click(question)
     expect tab.texts(css(".advice")) == [words]
   }
+}
+
+// search.tests checks that she misses no win that's three turns away. Beyond that she can't know.
+test "wherever careless play has led, she rules out a way only if she has looked as far as dawn" {
+  set_time_limit(4m)
+  tab = open_night(1)
+  var said = Set<Text>()
+  for seed in 1..=4 {
+    tab.visit("/?night={seed}")
+    moves = careless_night(Night.from_seed(seed).dusk, seed)
+    for played in 0..moves.size {
+      skip_ahead(tab, seed, moves[..played])
+      tab.click(question)
+      words = tab.texts(css(".advice"))[0]
+      if words.contains("It could be home") { continue }
+      expect words == if played + 3 >= turns_in_night { too_late } else { not_yet }
+      said.add(words)
+    }
+  }
+
+  expect said.size == 2
 }
 
 test "she sees a win on the last turn that takes two coins to pay for" {
