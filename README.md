@@ -13,7 +13,7 @@ The page is HTML and SVG, written in Stet. Stet's pages are experimental, and th
 
 Click a boat or a face to hail it. Choose something to buy, sell, break or ask, pick coins from your purse, and read what will come back before you toss. The lucky coin counts as a 2, and its holder gives her plain 2s first, so you have to draw those out. Press the clock to read the rain and the errands, hour by hour.
 
-Any turn can be taken back, with no redo, and Grandmother will suggest a move if you ask. Before she gives up she tries every move for three turns, and then only the likeliest lines, so she may miss a win that's further off. The browser keeps the endings that you've found, and your turns in every night that you've played, which all of its tabs share. A link such as `?night=42` deals the same night for anyone. The buttons of "Choose a night" keep their places whatever is picked or typed, which Chromium measures in eight sizes of window.
+Any turn can be taken back, with no redo, and Grandmother will suggest a move if you ask. Before she gives up she tries every move for three turns, and then only the likeliest lines, so she may miss a win that's further off. If she sees no way with more than three turns left, she says to wait a turn and ask again, or to take turns back. With three or fewer, she says only to take them back. The browser keeps the endings that you've found, and your turns in every night that you've played, which all of its tabs share. A link such as `?night=42` deals the same night for anyone. The buttons of "Choose a night" keep their places whatever is picked or typed, which Chromium measures in eight sizes of window.
 
 ## Grandmother's book
 

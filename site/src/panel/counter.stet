@@ -145,9 +145,7 @@ fn change_if_near(move: Move, market: Market) -> Coins? {
 pub view Grandmother() {
   <section class="grandmother" aria-live="polite">
     match advice.given {
-      some(:stumped) => <p class="advice">
-        "“I can’t see a way from here. Take back a turn or two.”"
-      </p>
+      some(:stumped) => <p class="advice">{phrases.no_way_seen(game.market.time)}</p>
       some(:play(move, turns, breaks_promise)) if move == draft.move => {
         verb = if move == :wait { "Wait" } else { "This" }
         if breaks_promise {
