@@ -1,5 +1,7 @@
-import test_tabs { css }
-import ../playing { buy, hail, open_night, play_moves, read_diary, toss }
+import test_tabs { BrowserTab, css }
+import ../playing { buy, hail, open_night, play_moves, read_diary, toss, wait_turns }
+import ../rules/cast { Seller }
+import ../rules/coins { Coins }
 import ../rules/samples { night_2_win, night_3_win }
 
 with test_tabs
@@ -42,4 +44,37 @@ test "a night picks up where the book stood at its first turn, and afresh from d
   for _ in 0..3 { tab.click("Take back") }
   play_moves(tab, night_3_win[..3])
   expect tab.has_text(css(".tale"), "The cutting fruited this year")
+}
+
+fn ask_about_candles(tab: BrowserTab, seller: Seller) -> Text {
+  play_moves(tab, [:ask(seller, :the_candles)])
+  tab.texts(css(".tale p"))[0]
+}
+
+test "Somchai speaks of his change once he has had it, and the diary keeps what he said before" {
+  set_time_limit(2m)
+  tab = open_night(1)
+  play_moves(tab, [:buy(:coffee, Coins { tens: 1 })])
+  wait_turns(tab, 8)
+  play_moves(tab, [:break_coin(:somchai, :five, Coins { twos: 2, ones: 1 })])
+  expect tab.texts(css(".now b")) == ["2:00 am"]
+  before = ask_about_candles(tab, :somchai)
+  expect before.contains("She never has change, so I have to keep going back.")
+  after = ask_about_candles(tab, :somchai)
+  expect after.contains("My change came out right")
+  expect read_diary(tab)[11..] == [before, after]
+  tab.reload()
+  expect read_diary(tab)[11..] == [before, after]
+}
+
+test "Mali and Lek know that Somchai has a lantern, and that his change is still to be fixed" {
+  set_time_limit(2m)
+  tab = open_night(21)
+  play_moves(tab, [:buy(:lantern, Coins { fives: 1, twos: 1, ones: 1 }), :sell(:lantern)])
+  wait_turns(tab, 7)
+  expect tab.texts(css(".now b")) == ["1:30 am"]
+  expect ask_about_candles(tab, :mali).contains("He has one of my lanterns")
+  tab.click("Take back")
+  lek = ask_about_candles(tab, :lek)
+  expect lek.contains("That leaves his change") and not lek.lower_ascii().contains("sell")
 }
