@@ -1,5 +1,7 @@
 import ../rules/book { confidence_count }
-import ../rules/market { stock_at_dusk }
+import ../rules/market { Topic, stock_at_dusk }
+import ../rules/night { Night }
+import ../rules/samples { careless_night }
 
 test "a seller has something new to tell for all that you could buy" {
   for seller in Seller.all {
@@ -15,4 +17,61 @@ test "a seller tells as many confidences as the book counts, and then three line
     expect Set.of(lines).size == count + 3
     expect lines[count..count + 6] == lines[count + 3..]
   }
+}
+
+// Asks everyone in reach at each turn of many careless nights. The answers are listed by whether
+// Somchai had a lantern, and had paid just a candle's price, in the market as it stood then.
+fn answers_about(topic: Topic) -> Map<(Seller, Bool, Bool), Text> {
+  var answers = Map<(Seller, Bool, Bool), Text>()
+  for seed in 1..=400 {
+    var market = Night.from_seed(seed).dusk, turns = List<Turn>()
+    for move in careless_night(market, seed) {
+      for seller in Seller.all {
+        var asked = copy market
+        asking = asked.play(:ask(seller, topic)) catch _ { continue }
+        text = latest_passage(turns + [asking], [0; 6]).text
+        standing = (seller, market.has_sold(:lantern), market.are_candles_settled)
+        expect answers.get_or_insert(standing, text) == text
+      }
+
+      turns.push(market.play(move) catch _ { panic("a move was refused") })
+    }
+  }
+
+  expect answers.size == Seller.all.size * 4
+  answers
+}
+
+const still_overpaying: List<Text> = [
+  "wrong change",
+  "never has change",
+  "overpays",
+  "small coins",
+  "his excuse",
+  "fix his change",
+  "leaves his change",
+]
+
+const still_lanternless: List<Text> = ["needs is a lantern", "sell him", "never once been lit"]
+
+test "an answer about the candles fits the night as it stood before that turn's errand" {
+  set_time_limit(4m)
+  answers = answers_about(:the_candles)
+  expect Set.of(answers.values()).size == answers.size
+  for (_, has_lantern, is_settled), answer in answers {
+    said = answer.lower_ascii()
+    if is_settled {
+      expect not still_overpaying.any(words => said.contains(words))
+    }
+
+    if has_lantern { expect said.contains("lantern") }
+    if has_lantern {
+      expect not still_lanternless.any(words => said.contains(words))
+    }
+  }
+}
+
+test "an answer about the coin is the same all night" {
+  set_time_limit(4m)
+  expect Set.of(answers_about(:the_coin).values()).size == Seller.all.size
 }
