@@ -13,6 +13,8 @@ The page is HTML and SVG, written in Stet. Stet's pages are experimental, and th
 
 Click a boat or a face to hail it. Choose something to buy, sell, break or ask, pick coins from your purse, and read what will come back before you toss. The lucky coin counts as a 2, and its holder gives her plain 2s first, so you have to draw those out. Press the clock to read the rain and the errands, hour by hour.
 
+What a seller answers about the candles goes by the night as it stood when you asked, before that turn's errand: whether Somchai had bought a lantern, and whether he had paid just a candle's price. All 24 answers are tested against the market on generated nights.
+
 Any turn can be taken back, with no redo, and Grandmother will suggest a move if you ask. Before she gives up she tries every move for three turns, and then only the likeliest lines, so she may miss a win that's further off. If she sees no way with more than three turns left, she says to wait a turn and ask again, or to take turns back. With three or fewer, she says only to take them back. The browser keeps the endings that you've found, and your turns in every night that you've played, which all of its tabs share. A link such as `?night=42` deals the same night for anyone. The buttons of "Choose a night" keep their places whatever is picked or typed, which Chromium measures in eight sizes of window.
 
 ## Grandmother's book
@@ -83,7 +85,7 @@ The list for "Choose a night" is proved to have each promise once, in order of n
 
 Counting the purchases is only tested, against a plain list of the lines told. So is writing a night in at just the move that ends it.
 
-**What a diary says of a turn never changes while that turn stands.** A diary is worked out from the night's turns and from where it picked up. It's proved that beginning a night sets that place for it alone, and that ending a night never moves it, for any night. That it's set at a first turn and at no other is only tested, with two tabs and with an old save.
+**What a diary says of a turn never changes while that turn stands.** A turn's passage is worked out from the turns up to that one, and from where the night picked up. It's proved that beginning a night sets that place for it alone, and that ending a night never moves it, for any night. That it's set at a first turn and at no other is only tested, with two tabs and with an old save.
 
 **Saving.** The rules for promises, the book and the diary rely on the browser's storage, which no proof covers. If it's full, the page says so and plays on, and a reload loses what wasn't saved. Only promises are saved under a lock, so if two tabs save turns, the book or endings within a few milliseconds of each other, one save can be lost with no message. The same goes for promises in a browser that refuses IndexedDB, or beside a tab that still runs a page from before the lock. A window waits a second or so to hear of the last promise, and then takes it that the storage was cleared or full, and goes on.
 

@@ -42,6 +42,16 @@ pub data Aside { errand: Errand, result: ErrandResult, exchange: Exchange? }
 
 pub data Turn { time: Time, move: Move, exchange: Exchange?, aside: Aside? }
 
+// The hour when Somchai paid just a candle's price, if he did in these turns. A Market doesn't keep
+// the hour, since the search would then tell apart markets that play the same.
+pub fn candles_settled_at(turns: [Turn]) -> Time? {
+  for turn in turns {
+    if turn.aside is some(Aside { errand: :courtship, result: :settled, .. }) { return turn.time }
+  }
+
+  none
+}
+
 pub type Outcome = won | sunk | dawn
 
 pub type Market {

@@ -1,7 +1,6 @@
 // What the sellers say. Each purchase tells a confidence, or small talk once those have all been
 // told.
 import ../rules/cast { Good, Seller }
-import ../rules/market { Topic }
 
 const noi: List<Text> = [
   "“Forty years I’ve sold limes, and never once given wrong change. My mother left me this boat and that habit. My sister got the tree.”",
@@ -137,17 +136,39 @@ pub table on_breaking(seller: Seller) -> Str {
   :lek     => "“There’s normally a fee,” he says, “but you look as if you’re having a hard night.”"
 }
 
-pub table answer(seller: Seller, topic: Topic) -> Str {
-  :noi     | :the_coin    => "“Your grandmother’s? Then you know it can’t be sold or given, or the luck runs out through the hole. It goes as correct change, or it stays.”"
-  :daeng   | :the_coin    => "“I pay Noi with my largest coin. If it’s too large, she waves me off. Break it for me, darling, and I’ll empty her tin for you.”"
-  :heng    | :the_coin    => "“Plain 2s go first, so drain those. Or drain the 1s. With a 1, six is 5 and 1. Without, it’s three 2s. That’s cookery.”"
-  :somchai | :the_coin    => "“Your grandmother once looked at me through that hole and said, ‘Get on with it.’ I’ve often wondered what she meant.”"
-  :mali    | :the_coin    => "“Don’t take it in a long toss with two bigger coins. The smallest falls short, and this canal has never given anything back.”"
-  :lek     | :the_coin    => "“Business advice? Buy with your small coins, and sell for a big one. Big ones are what pull change. That’s free, this once.”"
-  :noi     | :the_candles => "“Six years of wrong change. It gives me a rash. But put small coins in either tin and it’s over, and I find I’d mind.”"
-  :daeng   | :the_candles => "“It’s the only theater we have. Take away his excuse and he’ll bolt, unless he has been given a better one first.”"
-  :heng    | :the_candles => "“A debt is a kind of rope. Some people can’t say ‘stay,’ so they say ‘owe me.’”"
-  :somchai | :the_candles => "“I use a lot of candles. It’s dark, at night. She never has change, so I have to keep going back. It’s a great nuisance.” He is radiant."
-  :mali    | :the_candles => "“I don’t know what he does with them. His boat has never once been lit by one. What that man needs is a lantern.”"
-  :lek     | :the_candles => "“Easy. Sell him one of her lanterns, and fix his change too, so he can’t hide behind it. I’d do it, but I have school.”"
+pub table about_the_coin(seller: Seller) -> Str {
+  :noi     => "“Your grandmother’s? Then you know it can’t be sold or given, or the luck runs out through the hole. It goes as correct change, or it stays.”"
+  :daeng   => "“I pay Noi with my largest coin. If it’s too large, she waves me off. Break it for me, darling, and I’ll empty her tin for you.”"
+  :heng    => "“Plain 2s go first, so drain those. Or drain the 1s. With a 1, six is 5 and 1. Without, it’s three 2s. That’s cookery.”"
+  :somchai => "“Your grandmother once looked at me through that hole and said, ‘Get on with it.’ I’ve often wondered what she meant.”"
+  :mali    => "“Don’t take it in a long toss with two bigger coins. The smallest falls short, and this canal has never given anything back.”"
+  :lek     => "“Business advice? Buy with your small coins, and sell for a big one. Big ones are what pull change. That’s free, this once.”"
+}
+
+// These go by whether Somchai has bought a lantern, and whether he has paid just a candle's price.
+pub table about_the_candles(seller: Seller, has_lantern: Bool, is_settled: Bool) -> Str {
+  :noi     | false | false => "“Six years of wrong change. It gives me a rash. But put small coins in either tin and it’s over, and I find I’d mind.”"
+  :daeng   | false | false => "“It’s the only theater we have. Take away his excuse and he’ll bolt, unless he has been given a better one first.”"
+  :heng    | false | false => "“A debt is a kind of rope. Some people can’t say ‘stay,’ so they say ‘owe me.’”"
+  :somchai | false | false => "“I use a lot of candles. It’s dark, at night. She never has change, so I have to keep going back. It’s a great nuisance.” He is radiant."
+  :mali    | false | false => "“I don’t know what he does with them. His boat has never once been lit by one. What that man needs is a lantern.”"
+  :lek     | false | false => "“Easy. Sell him one of her lanterns, and fix his change too, so he can’t hide behind it. I’d do it, but I have school.”"
+  :noi     | true  | false => "“A lantern at his prow, and still the wrong change. It gives me a rash. But the night he pays just the price it’s over, and I find I’d mind.”"
+  :daeng   | true  | false => "“A lantern! At last, a second act. He has been handed a better excuse, darling, and he’s still clinging to the old one.”"
+  :heng    | true  | false => "“He has her lantern now, and he still won’t let go of the debt. A man likes two ropes, in this weather.”"
+  :somchai | true  | false => "“I have a lantern now, with my name in it. It takes candles, of course, and she never has change. So there’s no end in sight.” He is radiant."
+  :mali    | true  | false => "“He has one of my lanterns. He has lit it, so he has read it. And still he overpays for candles.” She glues her sleeve to the counter."
+  :lek     | true  | false => "“He’s got the lantern, so that’s half the job. That leaves his change. He’ll hide behind it until he’s paid what a candle costs, and no more.”"
+  :noi     | false | true  => "“Correct change, after six years. My rash has quite cleared up. I find that I miss it.”"
+  :daeng   | false | true  => "“They’ve closed the only theater we had. He paid just the price, darling, and bolted. It would take a better excuse to bring him back.”"
+  :heng    | false | true  => "“He paid what it cost, and that was the end of the rope. Now one of them will have to learn to say ‘stay.’”"
+  :somchai | false | true  => "“My change came out right. We’re even, so there’s no need to row over again. It’s a great convenience.” The rain drips off his hat."
+  :mali    | false | true  => "“He paid just the price, and I had nothing to write down. All those candles, and nothing to put them in. What that man needs is a lantern.”"
+  :lek     | false | true  => "“His change is fixed, so he’s got nothing to hide behind. Now sell him one of her lanterns. I’d do it, but I have school.”"
+  :noi     | true  | true  => "“Correct change, and a lantern lit. I have nothing left to disapprove of. I shall have to find something.”"
+  :daeng   | true  | true  => "“The old excuse gone, and a lantern in its place. This is the last act, darling. Do sit down, you’re in my light.”"
+  :heng    | true  | true  => "“They’re even, and he has her lantern to steer by. I don’t think they’ll be needing the rope.”"
+  :somchai | true  | true  => "“My change came out right, so I’ve no reason to row over. But I have this lantern, with my name in it.” He clears his throat. “I may go without a reason.”"
+  :mali    | true  | true  => "“We’re even, and he has my lantern, and he can read.” She shuts her account book. “So now I suppose we’ll see.”"
+  :lek     | true  | true  => "“Lantern sold, change fixed. That’s the whole job. I’d have charged for it.”"
 }
