@@ -22,14 +22,14 @@ def start_chromium(profile):
 
 
 def wait_for(browser, is_wanted):
-    text = b""
+    text = bytearray()
     while byte := browser.stdout.read(1):
         if byte != b"\0":
             text += byte
         elif is_wanted(message := json.loads(text)):
             return message
         else:
-            text = b""
+            text = bytearray()
     sys.exit("Chromium stopped, or ran out of time")
 
 
