@@ -7,7 +7,9 @@ from support.chromium import call, evaluate, open_tab, run
 
 EYES = """
   window.all = selector => [...document.querySelectorAll(selector)]
-  window.settle = () => new Promise(resume => setTimeout(resume, 50))
+  window.settle = async () => {
+    for (let frame = 0; frame < 3; frame++) await new Promise(done => requestAnimationFrame(done))
+  }
 
   window.look_at = async png => {
     const bitmap = await createImageBitmap(new Blob([Uint8Array.fromBase64(png)]))
@@ -49,14 +51,26 @@ EYES = """
   }
 """
 
-CHOOSE_LIMES = """all(".choice")[0].click(); settle()"""
-
 FIRST_SCREEN = """({
   limes: is_readable(all(".ware > span")[0].firstChild),
   dots: all(".hours .errand").filter(is_drawn).length,
   boxed: all(".hours li").filter(is_boxed).map(hour => hour.ariaLabel.split(".")[0]),
   rings_differ: Math.abs(ink(all(".hours .ring")[0]) - ink(all(".hours .ring")[1])) > 0.2,
 })"""
+
+# Names whatever can't be made out. The picture keeps its own colors, and what's disabled or past is
+# meant to be faint.
+HIDDEN = """[
+  ...all("main :not(.stage *, svg *, :disabled, .sr-only)")
+    .flatMap(element => [...element.childNodes])
+    .filter(node => node.nodeType == Node.TEXT_NODE && node.data.trim() && !is_readable(node))
+    .map(text => text.data),
+  ...all(".hours li:not(.past) .marks > *").filter(it => !is_drawn(it)).map(it => it.className),
+  ...all(".hours li").filter(it => is_boxed(it) != it.matches(".current")).map(_ => "the hour"),
+  ...all(".range-easy .ring")
+    .filter(easy => all(".range-long .ring").some(long => Math.abs(ink(easy) - ink(long)) <= 0.2))
+    .map(_ => "the range"),
+]"""
 
 
 def open_in_theme(browser, url, scheme):
@@ -81,14 +95,38 @@ def look(browser, tab, question):
     return evaluate(browser, tab, question)
 
 
+def click(browser, tab, selector, position):
+    """Uses the mouse, which then hovers there."""
+    box = evaluate(browser, tab, f'all("{selector}")[{position}].getBoundingClientRect().toJSON()')
+    place = {"x": box["x"] + box["width"] / 2, "y": box["y"] + box["height"] / 2}
+    for kind in ["mouseMoved", "mousePressed", "mouseReleased"]:
+        call(browser, tab, "Input.dispatchMouseEvent",
+             type=kind, button="left", clickCount=1, **place)
+    evaluate(browser, tab, "settle()")
+
+
+def hidden_in_play(browser, tab):
+    """Chooses each of Noi's eight offers, with a wait before each."""
+    hidden = set()
+    for offer in range(8):
+        click(browser, tab, ".buttons button", 1)
+        click(browser, tab, ".choice", offer)
+        assert evaluate(browser, tab, f'all(".choice")[{offer}].ariaPressed') == "true"
+        hidden.update(look(browser, tab, HIDDEN))
+    evaluate(browser, tab, "localStorage.clear()")
+    return sorted(hidden)
+
+
 def find_faults(browser, url):
     faults = []
     for scheme in ["light", "dark"]:
         tab = open_in_theme(browser, f"{url}?night=1", scheme)
-        evaluate(browser, tab, CHOOSE_LIMES)
+        click(browser, tab, ".choice", 0)
         seen = look(browser, tab, FIRST_SCREEN)
         if seen != {"limes": True, "dots": 11, "boxed": ["9:00 pm"], "rings_differ": True}:
             faults.append((scheme, seen))
+        if hidden := hidden_in_play(browser, tab):
+            faults.append((scheme, hidden))
     return faults
 
 
