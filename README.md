@@ -41,6 +41,8 @@ The page changes the market only through `Market.play`, and what's proved of a t
 
 Keeping the coins large has a limit: from 15 coins on, a tin may cover the name and the float of a boat that's out of your reach. The same tests measure that it covers no float within your reach.
 
+**A high-contrast theme shows the offers and the strip.** With forced colors, the chosen offer takes the theme's highlight, every errand's dot has one color, and a long toss's ring in the strip is dashed. This is only tested: test/forced_colors.py reads the pixels of the words and the strip over eight turns of one night, in Chromium's emulated light and dark themes.
+
 **What falls short stays on the bed.** It's proved that a toss loses a coin exactly when it's beyond the easy reach and has three or more, that the coin is its smallest, and that no turn removes or moves a sunken coin. A coin that's thrown counts as paid, so it's proved that your purse changes by just the price or the offer, less what falls short on its way to you. If the lucky coin sinks, the night is lost.
 
 **Change is given in the fewest coins.** It's proved that any change, to you or to another seller, is exact, and that no other handful from that tin has fewer coins. What you're paid for a sale is the fewest that leave out the lucky coin. When a move is refused, the reason is proved to be true, so you're told that a seller can't count something out only if no such handful would do. Putting a refusal into words is only tested.

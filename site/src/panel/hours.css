@@ -21,3 +21,11 @@ li { display: grid; flex: 1; justify-items: center; gap: 2px; min-width: 0; marg
   .hours { padding-inline: 0.5rem; }
   .now { display: flex; align-items: baseline; gap: 0.6rem; width: 100%; padding-left: 0.5rem; }
 }
+
+/* A high-contrast theme drops shadows and backgrounds, and gives every border one color. A long
+   toss's ring is then dashed, as it is on the water. */
+@media (forced-colors: active) {
+  .current { outline: 2px solid; outline-offset: -1px; }
+  .errand { background: CanvasText; }
+  .range-long .ring { border: 2px dashed; }
+}

@@ -27,3 +27,9 @@ h3 { flex: 0 0 2.7rem; margin: 0; font: 600 0.68rem var(--font-sans); letter-spa
 .ware { display: grid; text-align: start; line-height: 1.15; }
 .ware b { color: var(--long); font-size: 1rem; }
 .ware small { font-size: 0.72rem; font-weight: 400; }
+
+/* A high-contrast theme leaves a pressed button's colors to the page, so they have to be its pair. */
+@media (forced-colors: active) {
+  .offers .choice[aria-pressed="true"] { border-color: Highlight; outline-color: CanvasText; background: Highlight; box-shadow: none; }
+  .choice[aria-pressed="true"] :is(b, small) { color: inherit; }
+}
