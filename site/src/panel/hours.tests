@@ -1,5 +1,6 @@
 import test_tabs { BrowserTab, css }
-import ../playing { buy, deal, open_night, skip_ahead, toss, wait_turns }
+import ../playing { buy, deal, open_night, play_moves, skip_ahead, toss, wait_turns }
+import ../rules/coins { Coins }
 import ../rules/night { Night, Seed }
 import ../rules/samples { careless_night, sample_setting }
 import ../rules/setting { Setting }
@@ -59,6 +60,34 @@ test "once Somchai has paid just the price, he isn't due again" {
   expect tab.count(css(".hours li:not(.past) .of-somchai")) == 2
   wait_turns(tab, 1)
   expect tab.count(css(".hours li:not(.past) .of-somchai")) == 0
+}
+
+// The hours at which Somchai is said to be due, which the dots and Hour by hour have to agree on.
+fn somchais_hours(tab: BrowserTab) -> List<Text> {
+  tab.click(css(".now"))
+  lines = tab.texts(css(".timetable p"))
+  tab.click("Close")
+  for i, line in lines {
+    hour = ".hours li:nth-child({i + 1})"
+    expect tab.attribute(css(hour), "data-tip") == line
+    expect (tab.count(css("{hour} .of-somchai")) == 1) == line.contains("Somchai is due")
+  }
+
+  lines.filter(line => line.contains("Somchai is due")).map(line => line.cut('.').0)
+}
+
+test "an errand that Somchai gave up doesn't come back when its hour has passed" {
+  set_time_limit(4m)
+  tab = open_night(5)
+  play_moves(tab, [:buy(:candle, Coins { twos: 1, ones: 1 })])
+  expect somchais_hours(tab) == ["9:00 pm"]
+  for _ in 0..16 {
+    wait_turns(tab, 1)
+    expect somchais_hours(tab) == ["9:00 pm"]
+  }
+
+  for _ in 0..17 { tab.click("Take back") }
+  expect somchais_hours(tab) == ["9:00 pm", "11:30 pm", "2:00 am", "4:30 am"]
 }
 
 test "an errand is shown just when its buyer calls, unless he has run out of money" {
