@@ -90,6 +90,32 @@ test "an errand that Somchai gave up doesn't come back when its hour has passed"
   expect somchais_hours(tab) == ["9:00 pm", "11:30 pm", "2:00 am", "4:30 am"]
 }
 
+test "at any turn, Somchai is due at just those of his hours that began with his change unfixed" {
+  set_time_limit(4m)
+  (tab, dusk) = (open_night(1), Night.from_seed(1).dusk)
+  var last_visits = Set<Text>()
+  for whim in 1..=200 {
+    var market = copy dusk, was_settled: List<Bool> = [false]
+    moves = careless_night(dusk, whim)
+    for move in moves {
+      _ = market.play(move)
+      was_settled.push(market.are_candles_settled)
+    }
+
+    // One whole night is enough for each hour at which he can pay just the price, and for none.
+    last_visit = was_settled.find(true).map(time => clock(time - 1)) else "never"
+    if moves.size < turns_in_night or last_visits.has(last_visit) { continue }
+    last_visits.add(last_visit)
+    for now in 0..turns_in_night {
+      skip_ahead(tab, 1, moves[..now])
+      due = [0, 5, 10, 15].filter(hour => not was_settled[min(hour, now)])
+      expect somchais_hours(tab) == due.map(hour => clock(hour))
+    }
+  }
+
+  expect last_visits.size >= 4
+}
+
 test "an errand is shown just when its buyer calls, unless he has run out of money" {
   set_time_limit(2m)
   (tab, dusk) = (open_night(18), Night.from_seed(18).dusk)
