@@ -61,7 +61,7 @@ Keeping the coins large has a limit: from 15 coins on, a tin may cover the name 
 
 That the rings on the screen are that reach is tested, by measuring all six boats in Chromium through two nights. Those have a boat at every place in every rain, and the window goes through five sizes. After a turn, the picture takes a second to drift to its new places. A toss cuts that short, which test/hasty_tosses.py measures.
 
-**The sellers' reach is shown too.** While an errand's coins are in the air, both ways, the buyer has a dashed ring and a solid ring in her color, and yours fade. Hers are the same size as yours and mean the same. They never cover a coin or catch a click, and they go when the last coin lands or the toss is cut short. Wherever the strip or Hour by hour says that an errand is due, it adds whether that's by an easy toss, by a long toss or out of reach.
+**The sellers' reach is shown too.** While an errand's coins are in the air, both ways, the buyer has a dashed ring and a solid ring in her color, and yours fade. Hers are the same size as yours and mean the same. They never cover a coin or catch a click, and they go when the last coin lands or the toss is cut short. Wherever the strip or Hour by hour says that an errand is due, it adds whether that's by an easy toss, by a long toss or out of reach. After the hour when Somchai pays just a candle's price, no hour has his dot or says that he's due, whether it's past or still to come. That's only tested.
 
 It's proved that an errand is run at the range that's worked out for its hour: out of reach no coin is tossed, an easy toss loses none, and a long one loses a coin from three or more. That the strip gives each hour's range in the right words is only tested, on generated nights. The rings are only tested too: Chromium measures every toss of two nights, in which you and each buyer make both easy and long ones. test/hasty_tosses.py checks their color, that they lie under the coins and take no clicks, and that yours fade and come back.
 

@@ -54,7 +54,7 @@ fn press(key: KeyEvent) {
 view Page() {
   <main class="dark" on.keydown={press(event)}>
     <Masthead/>
-    <Hours market={playback.shown} on.open={@sheet = :timetable}/>
+    <Hours market={playback.shown} turns={playback.turns_shown} on.open={@sheet = :timetable}/>
     if game.promise is some(promised) {
       <Promised seller={promised.seller} market={playback.shown}/>
     }
@@ -115,7 +115,11 @@ view OpenSheet(open: Sheet) {
   match open {
     :diary => <Diary turns={game.turns} picked_up={game.picked_up} on.close={@sheet = none}/>
     :book => <OpenBook on.close={@sheet = none}/>
-    :timetable => <Timetable market={playback.shown} on.close={@sheet = none}/>
+    :timetable => <Timetable
+      market={playback.shown}
+      turns={playback.turns_shown}
+      on.close={@sheet = none}
+    />
     :nights => <Nights on.close={@sheet = none}/>
     :help => <Help on.close={@sheet = none}><shortcuts.Sheet commands={keys}/></Help>
   }

@@ -91,12 +91,12 @@ test "an errand that Somchai gave up doesn't come back when its hour has passed"
 }
 
 test "at any turn, Somchai is due at just those of his hours that began with his change unfixed" {
-  set_time_limit(4m)
-  (tab, dusk) = (open_night(1), Night.from_seed(1).dusk)
+  set_time_limit(8m)
+  tab = open_night(1)
   var last_visits = Set<Text>()
-  for whim in 1..=200 {
-    var market = copy dusk, was_settled: List<Bool> = [false]
-    moves = careless_night(dusk, whim)
+  for seed in 1..=200 {
+    var market = Night.from_seed(seed).dusk, was_settled: List<Bool> = [false]
+    moves = careless_night(market, seed)
     for move in moves {
       _ = market.play(move)
       was_settled.push(market.are_candles_settled)
@@ -106,14 +106,15 @@ test "at any turn, Somchai is due at just those of his hours that began with his
     last_visit = was_settled.find(true).map(time => clock(time - 1)) else "never"
     if moves.size < turns_in_night or last_visits.has(last_visit) { continue }
     last_visits.add(last_visit)
+    tab.visit("/?night={seed}")
     for now in 0..turns_in_night {
-      skip_ahead(tab, 1, moves[..now])
+      skip_ahead(tab, seed, moves[..now])
       due = [0, 5, 10, 15].filter(hour => not was_settled[min(hour, now)])
       expect somchais_hours(tab) == due.map(hour => clock(hour))
     }
   }
 
-  expect last_visits.size >= 4
+  expect last_visits.size == 5
 }
 
 test "an errand is shown just when its buyer calls, unless he has run out of money" {
@@ -160,18 +161,21 @@ test "an errand that comes to nothing has its range too, before and after" {
 test "a buyer who is across the canal from the seller is out of reach" {
   setting = Setting { ..sample_setting, places: [0, 6, 10, 4, 2, 8] }
   market = Market(setting, Night.from_seed(1).dusk.money)
-  expect summary(market, 1).ends_with(" Madam Daeng is due to buy limes, but is out of reach.")
+  expect summary(market, [], 1).ends_with(" Madam Daeng is due to buy limes, but is out of reach.")
 }
 
 test "from dusk on, the strip gives the range at which an errand is run" (seed: Seed, whim: u32) {
   var market = copy Night.from_seed(seed).dusk
-  var markets = List<Market>()
+  var markets = List<Market>(), turns = List<Turn>()
   for move in careless_night(market, whim) {
     markets.push(market)
     turn = market.play(move)
+    turns.push(turn)
     paid = turn.aside?.exchange?.paid else continue
     is_long = market.setting.range(paid.from, paid.to, turn.time) == :long
     ending = if is_long { ", by a long toss." } else { ", by an easy toss." }
-    for shown in markets + [market] { expect summary(shown, turn.time).ends_with(ending) }
+    for shown in markets + [market] {
+      expect summary(shown, turns[..shown.time], turn.time).ends_with(ending)
+    }
   }
 }
