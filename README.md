@@ -5,7 +5,7 @@ You spent your grandmother's lucky coin on limes, and have one rainy night in a 
 The page is HTML and SVG, written in Stet. Stet's pages are experimental, and this one has been tried only in Chromium.
 
     stet run --watch       # serves the page, and prints its address
-    stet test --scripts    # runs the tests, with Chromium and Python, in ten minutes or so
+    stet test --scripts    # runs the tests, with Chromium and Python, in a quarter of an hour or so
     stet prove             # proves the claims
     stet release           # writes the site to site/dist
 
@@ -94,6 +94,14 @@ Counting the purchases is only tested, against a plain list of the lines told. S
 **Where the proofs stop.** They cover calls that return, so they don't rule out a panic, though every deal is proved to toss only coins that its tins have. They say nothing of handfuls so large that their worth overflows. The claims share with the code the tables of prices, goods, rain, favors and confidences, where the boats are, how distance is measured, where a coin sinks, which errand is due, whether a good has been sold, and whether the book is full, so those are only tested.
 
 It's proved that recording one night's turns leaves the other nights' alone. Keeping them in the browser is only tested, and so are the stories and endings, Grandmother's advice, and the controls. No test checks how the animation looks or how the coins sound.
+
+## Limits
+
+- **"Promise for tonight" can be refused for a way that Grandmother missed.** Heng's favor is refused at dusk in night 7, though it can be done in a win.
+- **A reload makes Grandmother forget a way that she had searched for.** She may not find it again from that turn. She still knows the plan that the night was dealt with, and a promise's.
+- **With reduced motion, the game is silent,** even while the sound button shows it as on.
+- **Saved promises that can't be read are set aside with no message.** Their nights open with no promise, and can take new ones. At the next promise, the old text is kept in the browser under `promises.unread`.
+- **A refusal stays in the book until it's closed,** even if it's no longer true. So the book can go on saying that the night is over after it has been started again.
 
 ## The code
 
