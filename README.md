@@ -5,7 +5,7 @@ You spent your grandmother's lucky coin on limes, and have one rainy night in a 
 The page is HTML and SVG, written in Stet. Stet's pages are experimental, and this one has been tried only in Chromium.
 
     stet run --watch       # serves the page, and prints its address
-    stet test --scripts    # runs the tests, with Chromium and Python, in a quarter of an hour or so
+    stet test --scripts    # runs the tests, with Chromium and Python, in ten minutes or so
     stet prove             # proves the claims
     stet release           # writes the site to site/dist
 
