@@ -1,6 +1,9 @@
 // These play night 1, and their answers are worked out by hand from the tins in the first test.
 import test_tabs { BrowserTab, css, open_tab, role, wait }
-import ./playing { buy, coins_in, hail, open_night, pick, tin, toss, wait_turns, windows }
+import ./playing {
+  buy, coins_in, hail, open_night, pick, prepare_move, tin, toss, wait_turns, windows,
+}
+import ./rules/coins { Coins }
 
 with test_tabs
 
@@ -72,6 +75,26 @@ test "a payment that's short, or has a coin to spare, is explained and can't be 
   expect tab.is_disabled("Toss")
   pick(tab, [3])
   expect not tab.is_disabled("Toss")
+}
+
+test "a sale with nothing to sell, a withdrawn offer and an uneven swap are each explained" {
+  tab = open_night(1)
+  prepare_move(tab, :sell(:rambutans))
+  expect tab.texts(css(".forecast p"))
+    == ["You have none to sell.", "Madam Daeng sells rambutans for 2."]
+  tab.click("Sell rambutans for 5")
+  expect tab.count(css(".choice[aria-pressed=true]")) == 0
+  expect tab.is_visible("Hail a boat within reach and choose a deal, or wait.")
+  prepare_move(tab, :break_coin(:lek, :ten, Coins { tens: 1 }))
+  expect tab.texts(css(".forecast p")) == ["It takes smaller coins that come to exactly the same."]
+}
+
+test "change that can't be counted out is explained, beside what the good would sell for" {
+  tab = open_night(1)
+  wait_turns(tab, 7)
+  prepare_move(tab, :buy(:candle, Coins { tens: 1 }))
+  expect tab.texts(css(".forecast p"))
+    == ["Mali can’t count out exactly 7.", "Old Heng pays 5 for a candle."]
 }
 
 test "a boat that's out of reach can be planned for, but not paid" {

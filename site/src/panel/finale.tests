@@ -1,9 +1,10 @@
 import test_tabs { BrowserTab, css }
 import ../playing {
-  buy, deal, hail, open_night, pick, prepare_move, skip_ahead, tin, toss, wait_turns,
+  buy, deal, hail, open_night, pick, play_moves, prepare_move, skip_ahead, tin, toss, wait_turns,
 }
+import ../rules/coins { Coins }
 import ../rules/night { Night }
-import ../rules/samples { careless_night }
+import ../rules/samples { careless_night, limes_for_ten }
 
 with test_tabs
 
@@ -28,6 +29,18 @@ test "the coin comes home as change, and the courtship goes on as it was" {
   expect tab.is_disabled("Wait") and tab.is_disabled("Buy limes for 3")
   tab.click("Take back")
   buy(tab, "Noi", "limes for 3", [1])
+  expect endings_shown(tab) == ["Correct Change", "Still Owing"]
+}
+
+test "night 13 is won in four turns, and its ending can be closed and read again" {
+  tab = open_night(13)
+  play_moves(tab, [:buy(:pineapple, Coins { fives: 1, twos: 1 }), :sell(:pineapple), limes_for_ten])
+  expect tab.is_visible("Grandmother’s is the only 2 left in Auntie Noi’s tin.")
+  play_moves(tab, [:buy(:mango, Coins { tens: 1 })])
+  expect endings_shown(tab) == ["Correct Change", "Still Owing"]
+  tab.click("Look around")
+  expect tab.count(css("dialog")) == 0 and tab.texts(css(".closing p")) == ["The night is over."]
+  tab.click("Read the ending")
   expect endings_shown(tab) == ["Correct Change", "Still Owing"]
 }
 

@@ -1,5 +1,5 @@
 import test_tabs { BrowserTab, css }
-import ../playing { buy, deal, open_night, play_moves, skip_ahead, toss, wait_turns }
+import ../playing { begin_move, buy, deal, open_night, play_moves, skip_ahead, toss, wait_turns }
 import ../rules/coins { Coins }
 import ../rules/night { Night, Seed }
 import ../rules/samples { careless_night, sample_setting }
@@ -62,6 +62,8 @@ test "once Somchai has paid just the price, he isn't due again" {
   expect tab.count(css(".hours li:not(.past) .of-somchai")) == 0
 }
 
+const all_his_hours: List<Text> = ["9:00 pm", "11:30 pm", "2:00 am", "4:30 am"]
+
 // The hours at which Somchai is said to be due, which the dots and Hour by hour have to agree on.
 fn somchais_hours(tab: BrowserTab) -> List<Text> {
   tab.click(css(".now"))
@@ -87,7 +89,33 @@ test "an errand that Somchai gave up doesn't come back when its hour has passed"
   }
 
   for _ in 0..17 { tab.click("Take back") }
-  expect somchais_hours(tab) == ["9:00 pm", "11:30 pm", "2:00 am", "4:30 am"]
+  expect somchais_hours(tab) == all_his_hours
+}
+
+test "Somchai keeps all his hours until the coins that end them have landed" {
+  set_time_limit(2m)
+  tab = open_night(5)
+  begin_move(tab, :buy(:candle, Coins { twos: 1, ones: 1 }))
+  expect somchais_hours(tab) == all_his_hours and tab.count(css(".in-the-air")) == 1
+  tab.click("Skip")
+  expect somchais_hours(tab) == ["9:00 pm"]
+  wait_turns(tab, 5)
+  tab.click("Diary")
+  expect tab.texts(css(".diary li:last-child h3")) == ["11:30 pm"]
+  expect tab.texts(css(".diary li:last-child .errand")) == ["Somchai doesn’t call on Mali."]
+}
+
+test "change that Somchai would get at his next candle counts for the ending, and nothing else" {
+  set_time_limit(2m)
+  tab = open_night(5)
+  play_moves(tab, [:buy(:dumplings, Coins { tens: 1 })])
+  wait_turns(tab, 10)
+  play_moves(tab, [:buy(:pomelo, Coins { fives: 1, twos: 2 })])
+  wait_turns(tab, 5)
+  expect tab.texts(css(".now b")) == ["5:30 am"] and somchais_hours(tab) == all_his_hours
+  play_moves(tab, [:ask(:noi, :the_candles)])
+  expect tab.texts(css(".tale p"))[0].starts_with("Auntie Noi. “Six years of wrong change.")
+  expect tab.texts(css("dialog h2, dialog h3")) == ["In Circulation", "Even"]
 }
 
 test "at any turn, Somchai is due at just those of his hours that began with his change unfixed" {

@@ -237,6 +237,19 @@ test "a favor with no way tonight is refused, and another can be promised in its
   expect tab.is_visible("Night 7") and tab.is_visible(pineapple_promised)
 }
 
+test "a refusal doesn't keep the book open for a later promise, and is gone when it's reopened" {
+  set_time_limit(2m)
+  tab = open_with_favors(7)
+  promise_tonight(tab, :heng)
+  expect hitch_of(tab, :heng).starts_with("Grandmother sees no way")
+  press_beside(tab, :lek, "Promise it")
+  wait(100ms)
+  expect tab.count(css(".book")) == 0 and tab.is_visible("Night 9")
+  expect nights_listed(tab) == ["Nights with a promise: 9 (Little Lek)"]
+  tab.click("Book")
+  expect tab.count(css(".favor")) == 6 and tab.count(css(".book [role=alert]")) == 0
+}
+
 test "either button can be pressed from the keyboard, which gives the focus back" {
   set_time_limit(2m)
   (tab, tabs) = (open_with_favors(13), each(1, 2))

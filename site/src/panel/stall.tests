@@ -1,5 +1,5 @@
 import test_tabs { css, wait }
-import ../playing { begin_move, coins_in, open_night, prepare_move, skip_ahead, wait_turns }
+import ../playing { begin_move, coins_in, hail, open_night, prepare_move, skip_ahead, wait_turns }
 import ../rules/coins { Coins }
 import ../rules/night { Night }
 import ../rules/samples { careless_night }
@@ -52,4 +52,13 @@ test "every stall counts down what's to spare by your purchases alone, and says 
 
   // Each good was read at every count, from 3 down to 0.
   expect seen.size == Good.all.size * 4
+}
+
+test "a stall that's out of reach says when it will be back, or that it won't" {
+  tab = open_night(1)
+  wait_turns(tab, 13)
+  hail(tab, "Somchai")
+  expect tab.texts(css(".whereabouts")) == ["Gone for the night"]
+  hail(tab, "Mali")
+  expect tab.texts(css(".whereabouts")) == ["In reach in 4 turns"]
 }

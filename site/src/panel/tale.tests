@@ -46,6 +46,15 @@ test "a night picks up where the book stood at its first turn, and afresh from d
   expect tab.has_text(css(".tale"), "The cutting fruited this year")
 }
 
+test "a seller has other words for a second sale of the same good" {
+  tab = open_night(3)
+  play_moves(tab, [:buy(:coffee, Coins { tens: 1 }), :buy(:coffee, Coins { fives: 1 })])
+  play_moves(tab, [:sell(:coffee), :sell(:coffee)])
+  diary = read_diary(tab)
+  expect diary[3].starts_with("Auntie Noi. “That child makes it stronger every week.”")
+  expect diary[4] == "Auntie Noi. “More? Well, the last did me no harm.”"
+}
+
 fn ask_about_candles(tab: BrowserTab, seller: Seller) -> Text {
   play_moves(tab, [:ask(seller, :the_candles)])
   tab.texts(css(".tale p"))[0]
