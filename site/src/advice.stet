@@ -1,6 +1,7 @@
 // What Grandmother would do.
 import ./draft
 import ./game
+import ./promising
 import ./rules/book { favor }
 import ./rules/cast { Good }
 import ./rules/market { Move }
@@ -32,14 +33,14 @@ pub fn forget() { @given = none }
 
 // The good that's promised for tonight, until it has been sold.
 fn sale_owed() -> Good? {
-  good = favor((try game.promise).seller)
+  good = favor((try promising.tonight).seller)
   if game.market.has_sold(good) { none } else { good }
 }
 
 // The promised plan comes first, so that following her from dusk never leaves it.
 fn way_to_win(sale: Good?) -> List<Move>? {
   played = game.turns.size
-  for plan in [game.promise?.plan else [], game.night.plan, @route] {
+  for plan in [promising.tonight?.plan else [], game.night.plan, @route] {
     if played < plan.size and wins(game.market, plan[played..], sale: sale) {
       return plan[played..]
     }

@@ -18,6 +18,7 @@ import ./panel/stall { Stall }
 import ./panel/tale { Diary, Tale }
 import ./picture/scene { Scene }
 import ./playback
+import ./promising
 import ./sound
 import ./words/story
 
@@ -55,7 +56,7 @@ view Page() {
   <main class="dark" on.keydown={press(event)}>
     <Masthead/>
     <Hours market={playback.shown} turns={playback.turns_shown} on.open={@sheet = :timetable}/>
-    if game.promise is some(promised) {
+    if promising.tonight is some(promised) {
       <Promised seller={promised.seller} market={playback.shown}/>
     }
     <div id="stage" class="stage">

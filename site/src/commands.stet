@@ -3,6 +3,7 @@ import ./advice
 import ./draft { Offer }
 import ./game
 import ./playback
+import ./promising
 import ./rules/cast { Seller }
 import ./rules/market { Move }
 import ./rules/night { Seed }
@@ -12,7 +13,7 @@ pub live can_move = game.market.outcome() is none and playback.in_the_air is non
 // A half-made deal and a piece of advice are for one turn, and another tab may end it too, or
 // make a promise that the advice didn't allow for.
 task clear_counter {
-  restart on game.seed, game.turns, game.promise
+  restart on game.seed, game.turns, promising.tonight
 
   draft.clear()
   advice.forget()
@@ -28,14 +29,14 @@ pub fn start(seed: Seed) {
   game.return_to_dusk()
 }
 
-pub fn promise_favor(seller: Seller) {
-  start(await game.promise_favor(seller))
+pub fn promise_another_night(seller: Seller) {
+  start(await promising.promise_another_night(seller))
   Window.scroll_into_view("stage")
 }
 
 // Any coins in the air land, so that a sale that was just made is ticked at once.
 pub fn promise_tonight(seller: Seller) {
-  await game.promise_tonight(seller)
+  await promising.promise_tonight(seller)
   playback.skip()
 }
 

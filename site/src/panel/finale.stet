@@ -1,5 +1,6 @@
 // What you're told when the night is over.
 import widgets/dialog
+import ../collected
 import ../commands
 import ../game
 import ../picture/coin { Token }
@@ -33,7 +34,7 @@ fn next_night() -> Seed {
 
 view Finale(reached: [Ending], on.close) {
   var is_book_open = false
-  bookmark = game.book.bookmark(game.seed)
+  bookmark = collected.book.bookmark(game.seed)
 
   <dialog.Dialog aria-label="How the night ended" on.close={on.close()}>
     for ending in reached {

@@ -1,7 +1,7 @@
 // Grandmother's book, as you read it.
 import widgets/dialog
+import ../collected
 import ../commands
-import ../game
 import ../picture/coin { Token }
 import ../picture/neon
 import ../picture/people { Portrait }
@@ -22,12 +22,14 @@ pub view OpenBook(on.close) {
     <div class="spread">
       for seller in Seller.all { <Life seller={seller} on.promise={on.close()}/> }
     </div>
-    if game.book.is_full() { <TenthEnding/> }
+    if collected.book.is_full() { <TenthEnding/> }
     <footer><button on.click={on.close()}>"Close"</button></footer>
   </dialog.Dialog>
 }
 
-fn count_of(seller: Seller) -> Text { "{game.book.heard(seller)} of {confidence_count(seller)}" }
+fn count_of(seller: Seller) -> Text {
+  "{collected.book.heard(seller)} of {confidence_count(seller)}"
+}
 
 view Life(seller: Seller, on.promise) {
   <section class="life of-{seller.name}" aria-label={seller.title}>
@@ -38,15 +40,15 @@ view Life(seller: Seller, on.promise) {
     </div>
     <ol>
       for i, confidence in lives.confidences(seller) key i {
-        if i < game.book.heard(seller) {
+        if i < collected.book.heard(seller) {
           <li class="heard">{confidence}</li>
         } else {
           <li class="blank" aria-label="Not heard yet"></li>
         }
       }
     </ol>
-    if game.book.has_heard_all(seller) { <Favor seller={seller} on.promise={on.promise()}/> }
-    if game.book.has_page(seller) {
+    if collected.book.has_heard_all(seller) { <Favor seller={seller} on.promise={on.promise()}/> }
+    if collected.book.has_page(seller) {
       <div class="last-page"><h4>"The last page"</h4><p>{lives.last_page(seller)}</p></div>
     }
   </section>
@@ -74,7 +76,7 @@ view Favor(seller: Seller, on.promise) {
     if is_for_tonight {
       await commands.promise_tonight(seller) catch reason { explain(reason) }
     } else {
-      await commands.promise_favor(seller) catch reason { explain(reason) }
+      await commands.promise_another_night(seller) catch reason { explain(reason) }
     }
 
     if @unanswered == 1 and not @was_refused { await on.promise() }
@@ -84,11 +86,11 @@ view Favor(seller: Seller, on.promise) {
     <neon.Icon good={favor(seller)}/>
     <p>
       <b>
-        if game.book.has_page(seller) { "A favor done: " } else { "A favor: " }
+        if collected.book.has_page(seller) { "A favor done: " } else { "A favor: " }
       </b>
       "sell {seller.title} {favor(seller).noun}, and win the night."
     </p>
-    if not game.book.has_page(seller) {
+    if not collected.book.has_page(seller) {
       <div class="promise-buttons">
         <button class="primary small" on.click={await promise(false)}>"Promise it"</button>
         <button class="small" on.click={await promise(true)}>"Promise for tonight"</button>

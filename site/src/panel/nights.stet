@@ -1,7 +1,9 @@
 // Choosing a night to play, and the endings that you've found on all of them.
 import widgets/dialog
+import ../collected
 import ../commands
 import ../game
+import ../promising
 import ../rules/night { Seed, last_seed }
 import ../words/endings { Ending }
 
@@ -27,8 +29,8 @@ pub view Nights(on.close) {
           "Nights that you’ve begun: {game.nights_begun.map(seed => "{seed}").join(", ")}"
         </p>
       }
-      if not game.nights_promised.is_empty() {
-        listed = game.nights_promised.map(((seed, seller)) => "{seed} ({seller.title})")
+      if not promising.nights_promised.is_empty() {
+        listed = promising.nights_promised.map(((seed, seller)) => "{seed} ({seller.title})")
         <p class="with-promise">"Nights with a promise: {listed.join(", ")}"</p>
       }
       <Collection/>
@@ -51,11 +53,11 @@ pub view Nights(on.close) {
 pub view Collection() {
   <section class="collection">
     <p>
-      "You’ve found {Ending.all.count(ending => game.endings_found.has(ending))} of {Ending.all.size} endings."
+      "You’ve found {Ending.all.count(ending => collected.endings_found.has(ending))} of {Ending.all.size} endings."
     </p>
     <ul>
       for ending in Ending.all {
-        if game.endings_found.has(ending) {
+        if collected.endings_found.has(ending) {
           <li class="found">{ending.title}</li>
         } else {
           <li aria-hidden="true">"?"</li>

@@ -47,7 +47,7 @@ fn is_charted(night: Seed, seller: Seller) -> Bool {
 }
 
 // The chart and the search only propose, and a replay decides.
-fn promise_for(night: Seed, seller: Seller) -> Promise? {
+fn find_if_charted(night: Seed, seller: Seller) -> Promise? {
   claim if result is some(promise) {
     promise.seller == seller
       and wins(Night.from_seed(night).dusk, promise.plan, sale: favor(seller))
@@ -59,8 +59,8 @@ fn promise_for(night: Seed, seller: Seller) -> Promise? {
   if wins(dusk, plan, sale: favor(seller)) { Promise { seller, plan } } else { none }
 }
 
-// This looks onward from the night after `current`, and comes to that one last.
-pub fn find_night(seller: Seller, current: Seed, taken: Set<Seed>) -> (Seed, Promise)? {
+// Looks onward from the night after `current`, and comes to that one last.
+pub fn find_for_another_night(seller: Seller, current: Seed, taken: Set<Seed>) -> (Seed, Promise)? {
   // A promised night can be won with its favor done, and isn't one that you were keeping.
   claim if result is some((night, promise)) {
     not taken.has(night)
@@ -71,15 +71,15 @@ pub fn find_night(seller: Seller, current: Seed, taken: Set<Seed>) -> (Seed, Pro
   for passed in 0..last_seed {
     night: Seed = (current + passed) % last_seed + 1
     if taken.has(night) { continue }
-    if promise_for(night, seller) is some(promise) { return (night, promise) }
+    if find_if_charted(night, seller) is some(promise) { return (night, promise) }
   }
 
   none
 }
 
-// Makes a promise for a night in which the `played` moves have led to `now`. A way that goes on
-// from there is best, but one from dusk will do, since any turn can be taken back.
-pub fn promise_partway(night: Seed, seller: Seller, played: [Move], now: Market) -> Promise? {
+// Tonight, the `played` moves have led to `now`. A way that goes on from there is best, but one
+// from dusk will do, since any turn can be taken back.
+pub fn find_for_tonight(night: Seed, seller: Seller, played: [Move], now: Market) -> Promise? {
   // This promised night can be won with its favor done too, whatever has been played.
   claim if result is some(promise) {
     promise.seller == seller

@@ -1,7 +1,7 @@
 import ./samples { careless_night }
 
 fn night_found(seller: Seller, current: Seed, taken: [Seed]) -> Seed? {
-  find_night(seller, current, Set.of(taken))?.0
+  find_for_another_night(seller, current, Set.of(taken))?.0
 }
 
 fn all_but(free: [Seed]) -> List<Seed> {
@@ -27,7 +27,7 @@ test "any favor can be promised within a few nights, by a plan that sells and wi
   seller: Seller,
   current: Seed,
 ) {
-  (night, promise) = find_night(seller, current, Set()) else panic("no night was found")
+  (night, promise) = find_for_another_night(seller, current, Set()) else panic("no night was found")
   expect 1 <= (night - current).floor_mod(last_seed) <= 10
 
   var market = Night.from_seed(night).dusk
@@ -61,7 +61,7 @@ fn market_after(night: Seed, moves: [Move]) -> Market {
 }
 
 fn plan_after(night: Seed, seller: Seller, played: [Move]) -> List<Move>? {
-  promise_partway(night, seller, played, market_after(night, played))?.plan
+  find_for_tonight(night, seller, played, market_after(night, played))?.plan
 }
 
 test "a favor that can be promised at dusk can be at any turn, by a plan that sells and wins" {
