@@ -1,10 +1,10 @@
 // Grandmother's book, as you read it.
 import widgets/dialog
 import ../collected
-import ../commands
 import ../picture/coin { Token }
 import ../picture/neon
 import ../picture/people { Portrait }
+import ../presses { Occasion }
 import ../rules/book { confidence_count, favor }
 import ../rules/cast { Seller }
 import ../rules/promises { Hitch }
@@ -54,32 +54,18 @@ view Life(seller: Seller, on.promise) {
   </section>
 }
 
-// Presses can overlap, since each takes a moment. The book closes once the last has its answer,
-// unless one of them was refused.
-var unanswered = 0
-var was_refused = false
-
 view Favor(seller: Seller, on.promise) {
   var hitch: Hitch? = none
 
-  // The reason may appear below the edge of the book, or under its Close button.
-  fn explain(reason: Hitch) {
-    @hitch = reason
-    @was_refused = true
-    Window.scroll_into_view("favor-{seller.name}")
-  }
+  fn promise(occasion: Occasion) {
+    await presses.promise(seller, occasion) catch reason {
+      @hitch = reason
 
-  fn promise(is_for_tonight: Bool) {
-    if @unanswered == 0 { @was_refused = false }
-    @unanswered += 1
-    on_exit(() => @unanswered -= 1)
-    if is_for_tonight {
-      await commands.promise_tonight(seller) catch reason { explain(reason) }
-    } else {
-      await commands.promise_another_night(seller) catch reason { explain(reason) }
+      // The reason may appear below the edge of the book, or under its Close button.
+      Window.scroll_into_view("favor-{seller.name}")
     }
 
-    if @unanswered == 1 and not @was_refused { await on.promise() }
+    if presses.are_all_accepted { await on.promise() }
   }
 
   <div id="favor-{seller.name}" class="favor">
@@ -92,8 +78,8 @@ view Favor(seller: Seller, on.promise) {
     </p>
     if not collected.book.has_page(seller) {
       <div class="promise-buttons">
-        <button class="primary small" on.click={await promise(false)}>"Promise it"</button>
-        <button class="small" on.click={await promise(true)}>"Promise for tonight"</button>
+        <button class="primary small" on.click={await promise(:another_night)}>"Promise it"</button>
+        <button class="small" on.click={await promise(:tonight)}>"Promise for tonight"</button>
       </div>
     }
     if @hitch is some(hitch) { <p class="hitch" role="alert">{phrases.why_not(hitch)}</p> }
