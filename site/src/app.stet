@@ -55,7 +55,7 @@ fn press(key: KeyEvent) {
 view Page() {
   <main class="dark" on.keydown={press(event)}>
     <Masthead/>
-    <Hours market={playback.shown} turns={playback.turns_shown} on.open={@sheet = :timetable}/>
+    <Hours market={playback.shown} on.open={@sheet = :timetable}/>
     if promising.tonight is some(promised) {
       <Promised seller={promised.seller} market={playback.shown}/>
     }
@@ -116,11 +116,7 @@ view OpenSheet(open: Sheet) {
   match open {
     :diary => <Diary turns={game.turns} picked_up={game.picked_up} on.close={@sheet = none}/>
     :book => <OpenBook on.close={@sheet = none}/>
-    :timetable => <Timetable
-      market={playback.shown}
-      turns={playback.turns_shown}
-      on.close={@sheet = none}
-    />
+    :timetable => <Timetable market={playback.shown} on.close={@sheet = none}/>
     :nights => <Nights on.close={@sheet = none}/>
     :help => <Help on.close={@sheet = none}><shortcuts.Sheet commands={keys}/></Help>
   }

@@ -10,9 +10,8 @@ const flight_time = 1s
 var earlier: Market? = none
 pub var in_the_air: Flight? = none
 
-// The market as the page shows it, and the turns that led there.
+// The market as the page shows it.
 pub live shown = @earlier else game.market
-pub live turns_shown = game.turns.filter(turn => turn.time < @shown.time)
 
 pub action show(turn: Turn, before: Market) {
   restart if running

@@ -8,7 +8,7 @@ import browser
 // A tab that still runs an older page shares the lock by these names, so none of them can change.
 const database_name = "saves in turn"
 const store_name = "saves in turn"
-const true_count_key = "saves in turn"  // This one is in that store.
+const true_count_key = "saves in turn"   // This one is in that store.
 const heard_count_key = "saves in turn"  // This one is in localStorage.
 
 const catch_up_time = 50ms

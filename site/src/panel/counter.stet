@@ -90,7 +90,7 @@ pub view Forecast() {
         if after.holder() is some(holder) and holder != game.market.holder() {
           <p class="omen">"The coin is about to pass to {holder.title}."</p>
         }
-        if after.left_alone().is_change_fixed() and not game.market.left_alone().is_change_fixed() {
+        if ends_without_excuse(after) and not ends_without_excuse(game.market) {
           <p class="omen">"This would fix Somchai’s change."</p>
         }
         if turn.aside is some(aside) {
@@ -106,6 +106,9 @@ pub view Forecast() {
     }
   </section>
 }
+
+// This is what the ending will go by, if you do nothing more.
+fn ends_without_excuse(market: Market) -> Bool { market.left_alone().loses_excuse_by_next_candle() }
 
 view Obstacle(holder: Seller) {
   twos = game.market.tin(holder).twos

@@ -98,7 +98,8 @@ test "the warning is on just the moves that would change how the courtship ends"
       spoils_it = ends_with_change_fixed(market) and not ends_with_change_fixed(before)
 
       // Most turns have nothing to do with his change, and the page is too slow to try them all.
-      if not spoils_it and market.is_change_fixed() == before.is_change_fixed() { continue }
+      is_same = market.loses_excuse_by_next_candle() == before.loses_excuse_by_next_candle()
+      if not spoils_it and is_same { continue }
       skip_ahead(tab, seed, moves[..time])
       prepare_move(tab, move)
       expect tab.is_visible("This would fix Somchai’s change.") == spoils_it

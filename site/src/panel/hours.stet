@@ -2,12 +2,11 @@
 import icons { Icon }
 import widgets/dialog
 import ../rules/canal { Rain, Range }
-import ../rules/errands { Errand, errand_at }
-import ../rules/market { Market, Turn, candles_settled_at }
+import ../rules/market { Market }
 import ../rules/setting { Time, turns_in_night }
 import ../words/phrases { clock }
 
-pub view Hours(market: Market, turns: [Turn], on.open) {
+pub view Hours(market: Market, on.open) {
   <section class="hours" aria-label="The night ahead">
     <button class="now plain" aria-haspopup="dialog" on.click={on.open()}>
       <b>{clock(market.time)}</b>
@@ -16,18 +15,18 @@ pub view Hours(market: Market, turns: [Turn], on.open) {
       </small>
     </button>
     <ol>
-      for time in 0..turns_in_night { <Hour market={market} turns={turns} time={time}/> }
+      for time in 0..turns_in_night { <Hour market={market} time={time}/> }
     </ol>
   </section>
 }
 
 // The strip in words, for a keyboard or a finger, which can't hover over it.
-pub view Timetable(market: Market, turns: [Turn], on.close) {
+pub view Timetable(market: Market, on.close) {
   <dialog.Dialog aria-label="Hour by hour" on.close={on.close()}>
     <h2 tabindex="-1" autofocus>"Hour by hour"</h2>
     <div class="timetable">
       for time in 0..turns_in_night {
-        <p class.gone={time < market.time}>{summary(market, turns, time)}</p>
+        <p class.gone={time < market.time}>{summary(market, time)}</p>
       }
     </div>
     <footer><button on.click={on.close()}>"Close"</button></footer>
@@ -47,44 +46,38 @@ fn range_to_coin(market: Market, time: Time) -> Range? {
   market.setting.range(:you, :seller(try market.holder()), time)
 }
 
-fn errand_due(turns: [Turn], time: Time) -> Errand? {
-  errand = try errand_at(time)
-  has_given_up = errand == :courtship and candles_settled_at(turns) is some(last) and time > last
-  if has_given_up { none } else { errand }
-}
-
 table how_far(range: Range) -> Str {
   :easy    => "by an easy toss"
   :long    => "by a long toss"
   :too_far => "but is out of reach"
 }
 
-fn errand_notice(market: Market, turns: [Turn], time: Time) -> Text {
-  errand = errand_due(turns, time) else return ""
+fn errand_notice(market: Market, time: Time) -> Text {
+  errand = market.errand_due(time) else return ""
   range = errand.range(market.setting, time)
   " {errand.buyer.title} is due to buy {errand.good.noun}, {how_far(range)}."
 }
 
-fn summary(market: Market, turns: [Turn], time: Time) -> Text {
+fn summary(market: Market, time: Time) -> Text {
   rain = market.setting.rains[time]
-  due = errand_notice(market, turns, time)
+  due = errand_notice(market, time)
   "{clock(time)}. {rain.title}.{nearness(range_to_coin(market, time))}{due}"
 }
 
-view Hour(market: Market, turns: [Turn], time: Time) {
+view Hour(market: Market, time: Time) {
   range = range_to_coin(market, time)
 
   <li
     class="range-{(range else :too_far).name}"
     class.past={time < market.time}
     class.current={time == market.time}
-    aria-label={summary(market, turns, time)}
-    data-tip={summary(market, turns, time)}
+    aria-label={summary(market, time)}
+    data-tip={summary(market, time)}
   >
     <Weather rain={market.setting.rains[time]}/>
     <span class="marks">
       if range is some(:easy | :long) { <span class="ring"></span> }
-      if errand_due(turns, time) is some(errand) {
+      if market.errand_due(time) is some(errand) {
         <span class="errand of-{errand.buyer.name}"></span>
       }
     </span>

@@ -2,7 +2,7 @@ import test_tabs { BrowserTab, css }
 import ../playing { begin_move, buy, deal, open_night, play_moves, skip_ahead, toss, wait_turns }
 import ../rules/coins { Coins }
 import ../rules/night { Night, Seed }
-import ../rules/samples { careless_night, sample_setting }
+import ../rules/samples { careless_night, is_candle_at_its_price, sample_setting }
 import ../rules/setting { Setting }
 
 with test_tabs
@@ -123,21 +123,21 @@ test "at any turn, Somchai is due at just those of his hours that began with his
   tab = open_night(1)
   var last_visits = Set<Text>()
   for seed in 1..=200 {
-    var market = Night.from_seed(seed).dusk, was_settled: List<Bool> = [false]
+    var market = Night.from_seed(seed).dusk, had_lost_excuse: List<Bool> = [false]
     moves = careless_night(market, seed)
     for move in moves {
-      _ = market.play(move)
-      was_settled.push(market.are_candles_settled)
+      turn = market.play(move)
+      had_lost_excuse.push(had_lost_excuse.has(true) or is_candle_at_its_price(turn))
     }
 
     // One whole night is enough for each hour at which he can pay just the price, and for none.
-    last_visit = was_settled.find(true).map(time => clock(time - 1)) else "never"
+    last_visit = had_lost_excuse.find(true).map(time => clock(time - 1)) else "never"
     if moves.size < turns_in_night or last_visits.has(last_visit) { continue }
     last_visits.add(last_visit)
     tab.visit("/?night={seed}")
     for now in 0..turns_in_night {
       skip_ahead(tab, seed, moves[..now])
-      due = [0, 5, 10, 15].filter(hour => not was_settled[min(hour, now)])
+      due = [0, 5, 10, 15].filter(hour => not had_lost_excuse[min(hour, now)])
       expect somchais_hours(tab) == due.map(hour => clock(hour))
     }
   }
@@ -189,21 +189,18 @@ test "an errand that comes to nothing has its range too, before and after" {
 test "a buyer who is across the canal from the seller is out of reach" {
   setting = Setting { ..sample_setting, places: [0, 6, 10, 4, 2, 8] }
   market = Market(setting, Night.from_seed(1).dusk.money)
-  expect summary(market, [], 1).ends_with(" Madam Daeng is due to buy limes, but is out of reach.")
+  expect summary(market, 1).ends_with(" Madam Daeng is due to buy limes, but is out of reach.")
 }
 
 test "from dusk on, the strip gives the range at which an errand is run" (seed: Seed, whim: u32) {
   var market = copy Night.from_seed(seed).dusk
-  var markets = List<Market>(), turns = List<Turn>()
+  var markets = List<Market>()
   for move in careless_night(market, whim) {
     markets.push(market)
     turn = market.play(move)
-    turns.push(turn)
     paid = turn.aside?.exchange?.paid else continue
     is_long = market.setting.range(paid.from, paid.to, turn.time) == :long
     ending = if is_long { ", by a long toss." } else { ", by an easy toss." }
-    for shown in markets + [market] {
-      expect summary(shown, turns[..shown.time], turn.time).ends_with(ending)
-    }
+    for shown in markets + [market] { expect summary(shown, turn.time).ends_with(ending) }
   }
 }

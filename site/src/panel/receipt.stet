@@ -36,7 +36,7 @@ pub view ErrandReceipt(aside: Aside) {
       "For {good.noun} from {good.seller.title}, " <Receipt exchange={exchange}/>
     }
     match aside.result {
-      :settled => {}
+      :correct_change => {}
       :overpaid(extra) => "and overpays by {extra}."
       :no_change(
         due

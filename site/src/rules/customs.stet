@@ -157,7 +157,7 @@ pub spec fn are_coins_moved(exchange: Exchange?, before: Market, after: Market) 
 spec fn is_coming(errand: Errand, market: Market) -> Bool {
   is_in_reach(market, :seller(errand.buyer), :seller(errand.good.seller))
     and market.tin(errand.buyer).plain().value() >= market.setting.price(errand.good)
-    and not (errand.buyer == :somchai and market.are_candles_settled)
+    and not (errand.buyer == :somchai and market.excuse_lost_at is not none)
 }
 
 // Whether the buyer holds out `paid`, which is `due` more than the price.
@@ -178,7 +178,7 @@ pub spec fn is_run_fairly(aside: Aside, market: Market) -> Bool {
   }
 
   match (aside.result, aside.exchange) {
-    (:settled, some(done)) => is_between(done, market, :seller(buyer), :seller(seller))
+    (:correct_change, some(done)) => is_between(done, market, :seller(buyer), :seller(seller))
       and is_held_out(done.paid.coins, done.back.coins.value(), errand, market)
       and is_fewest(done.back.coins, market.tin(seller), done.back.coins.value())
     (:overpaid(due), some(done)) => buyer == :somchai
@@ -211,7 +211,7 @@ pub spec fn is_followed_by_errand(turn: Turn, before: Market, halfway: Market) -
   are_coins_moved(turn.exchange, before, halfway)
     and halfway.setting == before.setting
     and halfway.time == before.time
-    and halfway.are_candles_settled == before.are_candles_settled
+    and halfway.excuse_lost_at == before.excuse_lost_at
     and turn.aside?.errand == (if is_open(halfway) { errand_at(before.time) } else { none })
     and if turn.aside is some(aside) { is_run_fairly(aside, halfway) } else { true }
 }

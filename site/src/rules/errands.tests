@@ -16,16 +16,16 @@ test "Somchai overpays all night, since Mali has no change" {
   var market = sample_market(Coins {}, [(:somchai, fives)])
   expect market.play(:wait).aside?.result == :overpaid(2)
   wait_until(edit market, 18)
-  expect market.tin(:mali) == fives and not market.is_change_fixed()
+  expect market.tin(:mali) == fives and not market.loses_excuse_by_next_candle()
 }
 
 test "once Mali can make his change, he stops coming" {
   var market = sample_market(Coins {}, [(:somchai, fives), (:mali, Coins { twos: 1 })])
-  expect market.is_change_fixed()
-  expect market.play(:wait).aside?.result == :settled
+  expect market.loses_excuse_by_next_candle()
+  expect market.play(:wait).aside?.result == :correct_change
   wait_until(edit market, 5)
   expect market.play(:wait).aside?.result == :stayed_away
-  expect market.tin(:mali) == Coins { fives: 1 } and market.is_change_fixed()
+  expect market.tin(:mali) == Coins { fives: 1 } and market.loses_excuse_by_next_candle()
 }
 
 test "Daeng's large coin can draw the coin with the hole out of Noi's tin" {

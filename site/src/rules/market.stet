@@ -35,22 +35,17 @@ pub data Deal { payer: Boat, payee: Boat, paid: Coins, back: Coins = Coins {} }
 // A deal that's done. If no change was given, `back` has no coins.
 pub data Exchange { paid: Toss, back: Toss }
 
-pub type ErrandResult = settled | overpaid(by: Int) | no_change(due: Int) | stayed_away
+pub type ErrandResult = correct_change | overpaid(by: Int) | no_change(due: Int) | stayed_away
 
 // An errand that was run after your move.
 pub data Aside { errand: Errand, result: ErrandResult, exchange: Exchange? }
 
-pub data Turn { time: Time, move: Move, exchange: Exchange?, aside: Aside? }
+// How things stand between Somchai and Mali. His excuse for calling on her is that he overpays, so
+// he loses it when he pays just a candle's price.
+pub data Courtship { has_lantern: Bool, has_lost_excuse: Bool }
 
-// The hour when Somchai paid just a candle's price, if he did in these turns. A Market doesn't keep
-// the hour, since the search would then tell apart markets that play the same.
-pub fn candles_settled_at(turns: [Turn]) -> Time? {
-  for turn in turns {
-    if turn.aside is some(Aside { errand: :courtship, result: :settled, .. }) { return turn.time }
-  }
-
-  none
-}
+// `courtship` is as it stood when the turn began.
+pub data Turn { time: Time, courtship: Courtship, move: Move, exchange: Exchange?, aside: Aside? }
 
 pub type Outcome = won | sunk | dawn
 
@@ -60,8 +55,8 @@ pub type Market {
   pub readonly time: Time = 0,
   bought: [Count; 10] = [0; 10],
   sold: [Count; 10] = [0; 10],
-  // Once Somchai has paid just what a candle costs, he has no excuse to come back.
-  pub readonly are_candles_settled: Bool = false,
+  // The hour of Somchai's last call on Mali, once he has no excuse to come back.
+  pub readonly excuse_lost_at: Time? = none,
 }
   // No stall sells more than it had, and neither do you.
   claim every i in 0..10 { @sold[i] <= @bought[i] <= stock_at_dusk }
@@ -130,9 +125,11 @@ pub fn Market.play(edit self, move: Move) -> Turn {
   }
 
   claim if succeeds {
-    @are_candles_settled
-      == (old @are_candles_settled
-        or result.aside is some(Aside { errand: :courtship, result: :settled, .. }))
+    if result.aside is some(Aside { errand: :courtship, result: :correct_change, .. }) {
+      @excuse_lost_at == result.time
+    } else {
+      @excuse_lost_at == old @excuse_lost_at
+    }
   }
 
   // An errand is run at the range that the strip gives for it.
@@ -177,7 +174,7 @@ pub fn Market.play(edit self, move: Move) -> Turn {
   claim @money.bed.starts_with(old @money.bed)
 
   if @outcome() is not none { fail Refusal.night_is_over }
-  time = @time
+  (time, courtship) = (@time, @courtship())
   exchange = @make_move(move)
   spec halfway = self
   aside = if @outcome() is none and errand_at(time) is some(errand) {
@@ -187,7 +184,7 @@ pub fn Market.play(edit self, move: Move) -> Turn {
   }
 
   @time += 1
-  turn = Turn { time, move, exchange, aside }
+  turn = Turn { time, courtship, move, exchange, aside }
   prove customs.is_followed_by_errand(turn, old self, halfway)
   turn
 }
@@ -249,30 +246,47 @@ fn Market.run_errand(edit self, errand: Errand) -> Aside {
   }
 
   (outcome, agreed) = @agree_errand(errand)
-  if errand == :courtship and outcome == :settled { @are_candles_settled = true }
+  if errand == :courtship and outcome == :correct_change { @excuse_lost_at = @time }
   exchange = if agreed is some(deal) { some(@settle(deal)) } else { none }
   Aside { errand, result: outcome, exchange }
 }
 
 fn Market.agree_errand(self, errand: Errand) -> (ErrandResult, Deal?) {
   (payer, payee) = (Boat.seller(errand.buyer), Boat.seller(errand.good.seller))
-  if errand == :courtship and @are_candles_settled { return (:stayed_away, none) }
+  if errand == :courtship and @excuse_lost_at is not none { return (:stayed_away, none) }
   if @setting.range(payer, payee, @time) == :too_far { return (:stayed_away, none) }
 
   price = @setting.price(errand.good)
   paid = errand.payment(@money.tin(payer), price) else return (:stayed_away, none)
   due = paid.value() - price
   if fewest(@money.tin(payee), due) is some(back) {
-    return (:settled, Deal { payer, payee, paid, back })
+    return (:correct_change, Deal { payer, payee, paid, back })
   }
 
   if errand == :courtship { return (:overpaid(due), Deal { payer, payee, paid }) }
   (:no_change(due), none)
 }
 
-// Whether Somchai has stopped overpaying, or would at his next candle.
-pub fn Market.is_change_fixed(self) -> Bool {
-  @are_candles_settled or @agree_errand(:courtship).0 == :settled
+pub fn Market.courtship(self) -> Courtship {
+  Courtship { has_lantern: @has_sold(:lantern), has_lost_excuse: @excuse_lost_at is not none }
+}
+
+// Whether Somchai has lost his excuse already, or would if he bought a candle now.
+pub fn Market.loses_excuse_by_next_candle(self) -> Bool {
+  @excuse_lost_at is not none or @agree_errand(:courtship).0 == :correct_change
+}
+
+// The errand for any hour of the night, past or to come, unless Somchai has given it up.
+pub fn Market.errand_due(self, time: Time) -> Errand? {
+  errand = try errand_at(time)
+  has_given_up = errand == :courtship and @excuse_lost_at is some(last) and time > last
+  if has_given_up { none } else { errand }
+}
+
+// The hour when Somchai lost his excuse makes no difference to any later turn. This forgets it, so
+// that a search can count markets that play the same as one.
+pub fn Market.without_history(self) -> Market {
+  Market { ..self, excuse_lost_at: if @excuse_lost_at is none { none } else { 0 } }
 }
 
 // How the night would end, if you did nothing more.

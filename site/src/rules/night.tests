@@ -43,7 +43,7 @@ fn overpays_until_dawn(take market: Market) -> Bool {
     if aside.errand == :courtship and aside.result is not :overpaid(_) { return false }
   }
 
-  market.outcome() == :dawn and not market.is_change_fixed()
+  market.outcome() == :dawn and not market.loses_excuse_by_next_candle()
 }
 
 fn numbers_dealt(dusk: Market) -> List<Int> {

@@ -4,7 +4,7 @@ import random { Rng }
 import ./canal { Rain }
 import ./cast { Good, Seller }
 import ./coins { Coin, Coins }
-import ./market { Market, Move }
+import ./market { Market, Move, Turn }
 import ./money { Money }
 import ./setting { Setting }
 
@@ -26,6 +26,11 @@ pub fn sample_market(purse: Coins, tins: [(Seller, Coins)]) -> Market {
 
 pub fn wait_until(edit market: Market, time: Int) {
   while market.time < time { _ = market.play(:wait) }
+}
+
+// Whether Somchai paid just a candle's price in this turn.
+pub fn is_candle_at_its_price(turn: Turn) -> Bool {
+  turn.aside?.errand == :courtship and turn.aside?.result == :correct_change
 }
 
 // Most of these are refused, as a careless player's would be.

@@ -148,8 +148,9 @@ fn distinct(take lines: List<Line>) -> List<Line> {
   var seen = Set<Market>(), kept = List<Line>()
   for line in take lines {
     if kept.size == thorough_width and line.moves.size >= 3 { break }
-    if seen.has(line.market) { continue }
-    seen.add(line.market)
+    position = line.market.without_history()
+    if seen.has(position) { continue }
+    seen.add(position)
     kept.push(line)
   }
 

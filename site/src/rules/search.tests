@@ -1,5 +1,6 @@
 import ./night { Night }
-import ./samples { careless_night, limes_for_five, sample_market }
+import ./samples { careless_night, limes_for_five, sample_market, sample_setting, wait_until }
+import ./setting { Setting }
 
 test "a plan wins only if all of its moves are allowed, and the coin ends in your purse" {
   dusk = sample_market(Coins { fives: 2 }, [(:noi, Coins { twos: 1, holed: 1 })])
@@ -14,6 +15,23 @@ test "a plan that sinks the coin doesn't win" {
   dusk = sample_market(Coins { twenties: 1 }, [(:noi, Coins { tens: 1, fives: 1, holed: 1 })])
   limes = Move.buy(:limes, Coins { twenties: 1 })
   expect wins(dusk, [limes]) and not wins(dusk, [:wait, :wait, limes])
+}
+
+// Somchai has no money until you buy a pomelo, and then pays just the price at his next hour.
+fn after_a_pomelo_at(time: Int) -> Market {
+  setting = Setting { ..sample_setting, places: [0, 2, 10, 7, 9, 8] }
+  paid = Coins { fives: 1, twos: 2 }
+  var market = Market(setting, sample_market(paid, [(:mali, Coins { ones: 1 })]).money)
+  wait_until(edit market, time)
+  _ = market.play(:buy(:pomelo, paid))
+  wait_until(edit market, 11)
+  market
+}
+
+test "markets that differ only in the hour when Somchai lost his excuse are searched as one" {
+  (early, late) = (after_a_pomelo_at(4), after_a_pomelo_at(6))
+  expect early.excuse_lost_at == 5 and late.excuse_lost_at == 10
+  expect distinct([Line { market: early, moves: [] }, Line { market: late, moves: [] }]).size == 1
 }
 
 // This tries each handful from the purse on each good and coin, and lets the market refuse it.

@@ -37,7 +37,7 @@ table of_coin(outcome: Outcome) -> Ending {
   :dawn => :dawn
 }
 
-table of_courtship(has_lantern: Bool, is_change_fixed: Bool) -> Ending {
+table of_courtship(has_lantern: Bool, loses_excuse: Bool) -> Ending {
   false | false => :still_owing
   false | true  => :even
   true  | false => :open_secret
@@ -50,7 +50,7 @@ pub fn endings_of(market: Market) -> List<Ending> {
   outcome = market.outcome() else return []
   var endings: List<Ending> = [
     of_coin(outcome),
-    of_courtship(market.has_sold(:lantern), market.is_change_fixed()),
+    of_courtship(market.courtship().has_lantern, market.loses_excuse_by_next_candle()),
   ]
   if market.has_sold(:mango) { endings.push(:sisters) }
   if market.has_sold(:noodles) { endings.push(:portions) }

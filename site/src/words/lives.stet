@@ -145,8 +145,8 @@ pub table about_the_coin(seller: Seller) -> Str {
   :lek     => "“Business advice? Buy with your small coins, and sell for a big one. Big ones are what pull change. That’s free, this once.”"
 }
 
-// These go by whether Somchai has bought a lantern, and whether he has paid just a candle's price.
-pub table about_the_candles(seller: Seller, has_lantern: Bool, is_settled: Bool) -> Str {
+// These go by how Somchai's courtship stands.
+pub table about_the_candles(seller: Seller, has_lantern: Bool, has_lost_excuse: Bool) -> Str {
   :noi     | false | false => "“Six years of wrong change. It gives me a rash. But put small coins in either tin and it’s over, and I find I’d mind.”"
   :daeng   | false | false => "“It’s the only theater we have. Take away his excuse and he’ll bolt, unless he has been given a better one first.”"
   :heng    | false | false => "“A debt is a kind of rope. Some people can’t say ‘stay,’ so they say ‘owe me.’”"

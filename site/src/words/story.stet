@@ -1,7 +1,7 @@
 // The night as a story, with a passage for each turn.
 import ../rules/book { Told }
 import ../rules/cast { Seller }
-import ../rules/market { Turn, candles_settled_at }
+import ../rules/market { Turn }
 import ./lives
 
 pub data Passage { speaker: Seller?, text: Text }
@@ -34,12 +34,8 @@ pub fn latest_passage(turns: [Turn], picked_up: Told) -> Passage {
     :sell(good) => lives.on_buying(good)
     :break_coin(seller, _, _) => lives.on_breaking(seller)
     :ask(seller, :the_coin) => lives.about_the_coin(seller)
-    :ask(seller, :the_candles) => {
-      // This turn's own errand comes after the answer.
-      earlier = turns[..turns.size - 1]
-      has_lantern = earlier.any(other => other.move == :sell(:lantern))
-      lives.about_the_candles(seller, has_lantern, candles_settled_at(earlier) is not none)
-    }
+    :ask(seller, :the_candles) =>
+      lives.about_the_candles(seller, turn.courtship.has_lantern, turn.courtship.has_lost_excuse)
     :wait => lulls[turn.time % lulls.size]
   }
 

@@ -1,7 +1,7 @@
 import ../rules/book { confidence_count }
 import ../rules/market { Topic, stock_at_dusk }
 import ../rules/night { Night }
-import ../rules/samples { careless_night }
+import ../rules/samples { careless_night, is_candle_at_its_price }
 
 test "a seller has something new to tell for all that you could buy" {
   for seller in Seller.all {
@@ -20,17 +20,19 @@ test "a seller tells as many confidences as the book counts, and then three line
 }
 
 // Asks everyone in reach at each turn of many careless nights. The answers are listed by whether
-// Somchai had a lantern, and had paid just a candle's price, in the market as it stood then.
+// Somchai had a lantern, and had paid just a candle's price, in the turns before that one.
 fn answers_about(topic: Topic) -> Map<(Seller, Bool, Bool), Text> {
   var answers = Map<(Seller, Bool, Bool), Text>()
   for seed in 1..=400 {
     var market = Night.from_seed(seed).dusk, turns = List<Turn>()
     for move in careless_night(market, seed) {
+      has_lantern = turns.any(turn => turn.move == :sell(:lantern))
+      has_lost_excuse = turns.any(is_candle_at_its_price)
       for seller in Seller.all {
         var asked = copy market
         asking = asked.play(:ask(seller, topic)) catch _ { continue }
         text = latest_passage(turns + [asking], [0; 6]).text
-        standing = (seller, market.has_sold(:lantern), market.are_candles_settled)
+        standing = (seller, has_lantern, has_lost_excuse)
         expect answers.get_or_insert(standing, text) == text
       }
 
@@ -58,9 +60,9 @@ test "an answer about the candles fits the night as it stood before that turn's 
   set_time_limit(4m)
   answers = answers_about(:the_candles)
   expect Set.of(answers.values()).size == answers.size
-  for (_, has_lantern, is_settled), answer in answers {
+  for (_, has_lantern, has_lost_excuse), answer in answers {
     said = answer.lower_ascii()
-    if is_settled {
+    if has_lost_excuse {
       expect not still_overpaying.any(words => said.contains(words))
     }
 
