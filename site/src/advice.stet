@@ -1,4 +1,4 @@
-// What Grandmother would do.
+// What Grandmother would do. rules/search.stet finds her way, and words/grandmother.stet says it.
 import ./draft
 import ./game
 import ./promising

@@ -7,6 +7,7 @@ import widgets/tooltips
 import ./commands
 import ./draft
 import ./game
+import ./panel/counsel { Counsel }
 import ./panel/counter
 import ./panel/finale { Closing }
 import ./panel/help { Help }
@@ -106,7 +107,7 @@ view Panel() {
       <Closing market={game.market}/>
     } else {
       <counter.Forecast/>
-      <counter.Grandmother/>
+      <Counsel/>
     }
     <counter.Buttons/>
   </aside>

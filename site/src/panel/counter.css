@@ -17,8 +17,7 @@ h2 { margin: 0; font-size: 1rem; }
 .forecast { display: grid; align-content: start; gap: 0.3rem; flex: 1 0 auto; }
 .then, .tip { font-size: 0.82rem; color: var(--muted-foreground); }
 .obstacle { padding-left: 0.6rem; border-left: 3px solid #ff5470; font-size: 0.85rem; }
-.grandmother { font-size: 0.85rem; margin-bottom: -0.5rem; }
-.omen, .advice { font: italic 1.05rem var(--font-heading); color: var(--long); }
+.omen { font: italic 1.05rem var(--font-heading); color: var(--long); }
 
 .buttons { display: flex; gap: 0.4rem; position: sticky; bottom: 0; padding: 0.5rem 0 0.8rem; background: var(--card); }
 .buttons button { min-height: 2.6rem; }

@@ -1,5 +1,4 @@
 // Your side of a deal: the coins that you pick, what would come of it, and the buttons.
-import ../advice
 import ../commands
 import ../draft
 import ../game
@@ -143,27 +142,6 @@ fn change_if_near(move: Move, market: Market) -> Coins? {
   }
 
   if change.size() > 0 { change } else { none }
-}
-
-pub view Grandmother() {
-  <section class="grandmother" aria-live="polite">
-    match advice.given {
-      some(:stumped) => <p class="advice">{phrases.no_way_seen(game.market.time)}</p>
-      some(:play(move, turns, breaks_promise)) if move == draft.move => {
-        verb = if move == :wait { "Wait" } else { "This" }
-        if breaks_promise {
-          <p class="advice">
-            "“I can’t see a way to keep your promise from here, only to the coin.”"
-          </p>
-        }
-        <p class="advice">
-          "“{verb}, child. It could be home in {turns.with_noun("turn", "turns")}.”"
-        </p>
-      }
-      else => {}
-    }
-    <button class="link" on.click={advice.ask()}>"What would Grandmother do?"</button>
-  </section>
 }
 
 pub view Buttons() {

@@ -8,15 +8,18 @@ import ./setting { turns_in_night }
 import ./terms
 
 // A quick search tries only the likeliest payments. A thorough one tries every move, and drops no
-// line until it has looked three turns ahead.
+// line until it has looked `turns_seen_in_full` ahead.
 pub type Care = quick | thorough
+
+pub const turns_seen_in_full = 3
 
 // These are how many lines each keeps from one turn to the next.
 const quick_width = 24
 const thorough_width = 200
 
 // Each deal that a sale still takes counts as much as a plain 2 that's in the way.
-const effort_per_step = 12
+const effort_per_two = 12
+const effort_per_step = effort_per_two
 
 // `steps` is how many deals it would still take to make the sale.
 data Line { market: Market, moves: List<Move>, effort: Int = 0, steps: Int = 0 }
@@ -147,7 +150,7 @@ fn most_varied(take lines: List<Line>) -> List<Line> {
 fn distinct(take lines: List<Line>) -> List<Line> {
   var seen = Set<Market>(), kept = List<Line>()
   for line in take lines {
-    if kept.size == thorough_width and line.moves.size >= 3 { break }
+    if kept.size == thorough_width and line.moves.size >= turns_seen_in_full { break }
     position = line.market.without_history()
     if seen.has(position) { continue }
     seen.add(position)
@@ -166,7 +169,7 @@ fn effort_left(market: Market) -> Int {
   (tin, purse) = (holders_tin(market), market.purse())
   large_coins = min(purse.fives + purse.tens + purse.twenties, 3)
   goods = min(Good.all.sum(good => market.in_basket(good)), 2)
-  12 * tin.twos + tin.ones - 4 * large_coins - 2 * goods - purse.value() / 5
+  effort_per_two * tin.twos + tin.ones - 4 * large_coins - 2 * goods - purse.value() / 5
 }
 
 fn moves_to_try(market: Market, care: Care) -> List<Move> {

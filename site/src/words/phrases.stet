@@ -59,12 +59,3 @@ pub fn why_not(hitch: Hitch) -> Str {
     :no_way => "Grandmother sees no way to do this favor and win tonight, even from dusk."
   }
 }
-
-// Grandmother tries every move for three turns, so until the last three she may be missing a way.
-pub fn no_way_seen(time: Time) -> Str {
-  if turns_in_night - time > 3 {
-    "“I can’t see a way yet. Wait a turn and ask me again, or take back a turn or two.”"
-  } else {
-    "“I can’t see a way from here. Take back a turn or two.”"
-  }
-}
