@@ -7,14 +7,16 @@ import widgets/tooltips
 import ./commands
 import ./draft
 import ./game
+import ./panel/buttons { Buttons }
 import ./panel/counsel { Counsel }
-import ./panel/counter
 import ./panel/finale { Closing }
+import ./panel/forecast { Commentary, Forecast }
 import ./panel/help { Help }
 import ./panel/hours { Hours, Timetable }
 import ./panel/keepsake { OpenBook }
 import ./panel/nights { Nights }
 import ./panel/promise { Promised }
+import ./panel/purse { Basket, Purse }
 import ./panel/stall { Stall }
 import ./panel/tale { Diary, Tale }
 import ./picture/scene { Scene }
@@ -99,17 +101,17 @@ view Masthead() {
 view Panel() {
   <aside aria-label="Your turn" tabindex="-1">
     <Stall market={playback.shown}/>
-    <counter.Basket market={playback.shown}/>
-    <counter.Purse market={playback.shown}/>
+    <Basket market={playback.shown}/>
+    <Purse market={playback.shown}/>
     if playback.in_the_air is some(flight) {
-      <counter.Commentary toss={flight.toss}/>
+      <Commentary toss={flight.toss}/>
     } else if game.market.outcome() is not none {
       <Closing market={game.market}/>
     } else {
-      <counter.Forecast/>
+      <Forecast/>
       <Counsel/>
     }
-    <counter.Buttons/>
+    <Buttons/>
   </aside>
 }
 

@@ -1,75 +1,15 @@
-// Your side of a deal: the coins that you pick, what would come of it, and the buttons.
-import ../commands
+// What would come of the move that you're putting together.
 import ../draft
 import ../game
-import ../picture/coin { Handful, Token }
-import ../picture/neon
-import ../picture/people { Portrait }
+import ../picture/coin { Handful }
 import ../playback
-import ../rules/cast { Good, Seller }
+import ../rules/cast { Seller }
 import ../rules/coins { Coins }
-import ../rules/flight { in_tin }
 import ../rules/market { Market, Move }
 import ../rules/money { Toss }
 import ../rules/terms { Refusal }
 import ../words/phrases
 import ./receipt { ErrandReceipt, Receipt }
-
-pub view Purse(market: Market) {
-  is_paying = draft.offer is some(:buy(_) | :break_coin(_))
-  purse = in_tin(:you, market, playback.in_the_air)
-
-  <section id="purse" class="purse" class.paying={is_paying}>
-    <h2>"Your purse: {purse.value()}"</h2>
-    <div class="coins">
-      for position, coin in purse.list() key position {
-        <button
-          class="plain"
-          aria-label="Coin {position + 1}: {coin.label}"
-          aria-pressed={draft.picked.has(position)}
-          disabled={not is_paying}
-          on.click={draft.toggle(position)}
-        >
-          <Token coin={coin}/>
-        </button>
-      }
-    </div>
-  </section>
-}
-
-// This goes above the purse, so that a full one doesn't come between your coins and the forecast.
-pub view Basket(market: Market) {
-  goods = Good.all.filter(good => market.in_basket(good) > 0)
-
-  if goods.is_empty() { return }
-
-  <section class="basket">
-    <h2>"In your basket"</h2>
-    <ul>
-      for good in goods {
-        <li class="of-{good.buyer.name}">
-          <neon.Icon good={good}/>
-          <span class="carried">
-            <span>"{good.title} " <b>"×{market.in_basket(good)}"</b></span>
-            <small>"for {good.buyer.title}"</small>
-          </span>
-          <Portrait seller={good.buyer}/>
-        </li>
-      }
-    </ul>
-  </section>
-}
-
-pub view Commentary(toss: Toss) {
-  <section class="forecast">
-    <p>
-      "{phrases.name_of(toss.from)} → "
-      <Handful coins={toss.coins}/>
-      " → {phrases.name_of(toss.to)}"
-    </p>
-    <p><button class="small" on.click={playback.skip()}>"Skip"</button></p>
-  </section>
-}
 
 pub view Forecast() {
   <section class="forecast" aria-live="polite">
@@ -144,18 +84,14 @@ fn change_if_near(move: Move, market: Market) -> Coins? {
   if change.size() > 0 { change } else { none }
 }
 
-pub view Buttons() {
-  is_ready = draft.offer is not none and draft.forecast is :allowed(_, _)
-
-  <div class="buttons">
-    <button class="primary" disabled={not is_ready} on.click={commands.play(draft.move)}>
-      match draft.offer {
-        some(:ask(_)) => "Ask"
-        some(:sell(_)) => "Sell"
-        else => "Toss"
-      }
-    </button>
-    <button disabled={not commands.can_move} on.click={commands.play(:wait)}>"Wait"</button>
-    <button disabled={game.turns.is_empty()} on.click={commands.take_back()}>"Take back"</button>
-  </div>
+// This takes the forecast's place while coins are in the air.
+pub view Commentary(toss: Toss) {
+  <section class="forecast">
+    <p>
+      "{phrases.name_of(toss.from)} → "
+      <Handful coins={toss.coins}/>
+      " → {phrases.name_of(toss.to)}"
+    </p>
+    <p><button class="small" on.click={playback.skip()}>"Skip"</button></p>
+  </section>
 }

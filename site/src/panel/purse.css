@@ -1,5 +1,3 @@
-p { margin: 0; }
-
 .purse { display: grid; gap: 0.45rem; padding: 0.5rem 0.7rem; border: 1px solid var(--border); border-radius: 0.8rem; scroll-margin-bottom: 9rem; }
 .purse.paying { border-color: var(--long); background: #ffc8700f; }
 h2 { margin: 0; font-size: 1rem; }
@@ -13,12 +11,3 @@ h2 { margin: 0; font-size: 1rem; }
 .carried { display: grid; flex: 1; font-size: 0.82rem; line-height: 1.15; }
 .carried b { color: var(--long); }
 .carried small { font-size: 0.7rem; color: var(--tint); }
-
-.forecast { display: grid; align-content: start; gap: 0.3rem; flex: 1 0 auto; }
-.then, .tip { font-size: 0.82rem; color: var(--muted-foreground); }
-.obstacle { padding-left: 0.6rem; border-left: 3px solid #ff5470; font-size: 0.85rem; }
-.omen { font: italic 1.05rem var(--font-heading); color: var(--long); }
-
-.buttons { display: flex; gap: 0.4rem; position: sticky; bottom: 0; padding: 0.5rem 0 0.8rem; background: var(--card); }
-.buttons button { min-height: 2.6rem; }
-.buttons .primary { flex: 1; font-weight: 700; }
