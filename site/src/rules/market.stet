@@ -107,7 +107,8 @@ pub fn Market.play(edit self, move: Move) -> Turn {
   claim (fails Refusal.out_of_reach) == (is_open(old self) and is_too_far(old self, move))
   claim if fails refusal { customs.is_true(refusal, old self, move) }
 
-  // Within reach, the exact price always buys what's in stock.
+  // Within reach, the exact price always buys what's in stock. This doesn't go by `is_fair`, so it
+  // still guards against a slip that makes both that and the code too strict.
   claim if is_open(old self) and move is :buy(good, paid) and paid.value() == @setting.price(good) {
     succeeds
       == (is_in_reach(old self, :you, :seller(good.seller))

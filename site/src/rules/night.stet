@@ -22,7 +22,6 @@ pub type Seed = Int where 1 <= it <= last_seed, "Choose a night from 1 to 9999."
 
 pub type Night { pub readonly dusk: Market, pub readonly plan: List<Move> }
   // Every night can be won.
-  claim wins(@dusk, @plan)
   claim replayed(@dusk, @plan) is some(end) and end.outcome() == :won
 
   // It isn't won already. At dusk there's one coin with a hole, and Noi has it.

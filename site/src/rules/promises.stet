@@ -11,6 +11,11 @@ pub data Promise { seller: Seller, plan: List<Move> }
 
 Promise is Json
 
+// Whether the promise is to `seller`, and its plan wins `night` from dusk with her favor done.
+spec fn is_keepable(promise: Promise, night: Seed, seller: Seller) -> Bool {
+  promise.seller == seller and wins(Night.from_seed(night).dusk, promise.plan, sale: favor(seller))
+}
+
 // Why a promise can't be made. The first is for another night, and the rest are for tonight.
 pub type Hitch = no_night_left | night_is_over | promised_already | no_way
 
@@ -48,10 +53,7 @@ fn is_charted(night: Seed, seller: Seller) -> Bool {
 
 // The chart and the search only propose, and a replay decides.
 fn find_if_charted(night: Seed, seller: Seller) -> Promise? {
-  claim if result is some(promise) {
-    promise.seller == seller
-      and wins(Night.from_seed(night).dusk, promise.plan, sale: favor(seller))
-  }
+  claim if result is some(promise) { is_keepable(promise, night, seller) }
 
   if not is_charted(night, seller) { return none }
   dusk = Night.from_seed(night).dusk
@@ -63,9 +65,7 @@ fn find_if_charted(night: Seed, seller: Seller) -> Promise? {
 pub fn find_for_another_night(seller: Seller, current: Seed, taken: Set<Seed>) -> (Seed, Promise)? {
   // A promised night can be won with its favor done, and isn't one that you were keeping.
   claim if result is some((night, promise)) {
-    not taken.has(night)
-      and promise.seller == seller
-      and wins(Night.from_seed(night).dusk, promise.plan, sale: favor(seller))
+    not taken.has(night) and is_keepable(promise, night, seller)
   }
 
   for passed in 0..last_seed {
@@ -81,10 +81,7 @@ pub fn find_for_another_night(seller: Seller, current: Seed, taken: Set<Seed>) -
 // from dusk will do, since any turn can be taken back.
 pub fn find_for_tonight(night: Seed, seller: Seller, played: [Move], now: Market) -> Promise? {
   // This promised night can be won with its favor done too, whatever has been played.
-  claim if result is some(promise) {
-    promise.seller == seller
-      and wins(Night.from_seed(night).dusk, promise.plan, sale: favor(seller))
-  }
+  claim if result is some(promise) { is_keepable(promise, night, seller) }
 
   (dusk, sale) = (Night.from_seed(night).dusk, favor(seller))
   var found = way_from(now, sale).map(rest => played + rest)

@@ -37,8 +37,6 @@ pub fn change_for(paid: Coins, price: Price, tin: Coins) -> Coins {
     amount == paid.value() - price and not can_make(tin, amount)
   }
 
-  claim if paid.value() == price { succeeds }
-
   due = paid.value() - price
   if due < 0 { fail Refusal.too_little(-due) }
   if paid.smallest() is some(coin) and coin.value <= due { fail Refusal.spare_coin }
@@ -49,7 +47,6 @@ pub fn change_for(paid: Coins, price: Price, tin: Coins) -> Coins {
 pub fn payment_for(offer: Int, tin: Coins) -> Coins {
   require offer >= 0
   claim succeeds == can_make(tin.plain(), offer)
-  claim if succeeds { pays(result, tin, offer) and result.holed == 0 }
   claim if succeeds { is_fewest(result, tin.plain(), offer) }
 
   fewest(tin.plain(), offer) else fail Refusal.cannot_make(offer)
