@@ -1,9 +1,10 @@
 import test_tabs { BrowserTab, css, open_tab, wait }
 import ./playing {
-  buy, open_night, open_with_favors, play_moves, promise_favor, promise_tonight, skip_ahead, toss,
-  wait_turns,
+  let_coins_land, open_night, open_with_favors, play_moves, promise_favor, promise_tonight,
+  skip_ahead, wait_turns,
 }
 import ./rules/cast { Seller }
+import ./rules/coins { Coins }
 import ./rules/night { Night }
 import ./rules/samples { careless_night, night_1_win, night_2_win, night_3_win }
 import ./rules/setting { turns_in_night }
@@ -23,7 +24,8 @@ fn take_advice(tab: BrowserTab) -> List<Text> {
   tab.click(question)
   advice = tab.texts(css(".advice"))
   button = tab.texts(css(".buttons .primary"))[0]
-  toss(tab, if advice.any(line => line.contains("Wait")) { "Wait" } else { button })
+  tab.click(if advice.any(line => line.contains("Wait")) { "Wait" } else { button })
+  let_coins_land()
   advice
 }
 
@@ -39,7 +41,7 @@ test "her advice wins a night from dusk" {
 
 test "she finds another way once you've strayed from hers" {
   tab = open_night(1)
-  buy(tab, "Daeng", "a pineapple for 8", [1])
+  play_moves(tab, [:buy(:pineapple, Coins { tens: 1 })])
   follow_her(tab)
   expect tab.texts(css("dialog h2")) == ["Correct Change"]
 }
@@ -100,7 +102,8 @@ test "she sees a win on the last turn that takes two coins to pay for" {
   tab.click(question)
   expect tab.texts(css(".advice")) == ["“This, child. It could be home in 1 turn.”"]
   expect tab.count(css(".purse [aria-pressed=true]")) == 2
-  toss(tab, "Toss")
+  tab.click("Toss")
+  let_coins_land()
   expect tab.texts(css("dialog h2")) == ["Correct Change"]
 }
 

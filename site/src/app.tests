@@ -1,9 +1,12 @@
 // These play night 1, and their answers are worked out by hand from the tins in the first test.
 import test_tabs { BrowserTab, css, open_tab, role, wait }
 import ./playing {
-  buy, coins_in, hail, open_night, pick, prepare_move, tin, toss, wait_turns, windows,
+  coins_in, hail, let_coins_land, open_night, pick_coins, play_moves, prepare_move, tin, wait_turns,
+  windows,
 }
+import ./rules/cast { Seller }
 import ./rules/coins { Coins }
+import ./rules/samples { coffee_for_five, coffee_for_ten, limes_for_ten, rambutans_for_ten }
 
 with test_tabs
 
@@ -22,9 +25,10 @@ test "a purchase does what its forecast said" {
   tab = open_night(1)
   tab.click(css(".boat.of-lek"))
   tab.click("Buy a coffee for 3")
-  pick(tab, [1])
+  pick_coins(tab, Coins { tens: 1 })
   expect coins_in(tab, ".forecast .yours") == "10 5 2"
-  toss(tab, "Toss")
+  tab.click("Toss")
+  let_coins_land()
   expect tin(tab, "you") == "5 2 2 1 1" and tin(tab, "lek") == "10 10 5 2 1 1"
   expect coins_in(tab, ".stall > .handful") == "10 10 5 2 1 1"
   expect tab.is_visible("Your purse: 11") and tab.is_visible("2 to spare")
@@ -34,8 +38,7 @@ test "a purchase does what its forecast said" {
 test "the basket shows each good's picture and count, and its buyer's face and name" {
   tab = open_night(1)
   expect not tab.is_visible("In your basket")
-  for _ in 0..2 { buy(tab, "Lek", "a coffee for 3", [1]) }
-  buy(tab, "Daeng", "rambutans for 2", [1])
+  play_moves(tab, [coffee_for_ten, coffee_for_five, :buy(:rambutans, Coins { twos: 1 })])
   expect tab.is_visible("In your basket")
   expect tab.texts(css(".carried > *"))
     == ["Rambutans ×1", "for Little Lek", "Coffee ×2", "for Auntie Noi"]
@@ -49,10 +52,24 @@ test "the basket shows each good's picture and count, and its buyer's face and n
 
 test "a stall lists its prices and stock, and what you have to sell there" {
   tab = open_night(1)
-  buy(tab, "Lek", "a coffee for 3", [1])
-  hail(tab, "Noi")
+  play_moves(tab, [coffee_for_ten])
+  hail(tab, :noi)
   expect tab.texts(css(".ware > span")) == ["Limes 3", "Mango 6", "Pineapple 10", "Coffee 5"]
   expect tab.texts(css(".ware > small")) == ["3 to spare", "3 to spare", "you have 0", "you have 1"]
+}
+
+test "a purchase's button has its price in its label" {
+  tab = open_night(1)
+  for (seller, label) in [
+    (Seller.noi, "Buy limes for 3"),
+    (Seller.daeng, "Buy rambutans for 2"),
+    (Seller.daeng, "Buy a pineapple for 8"),
+    (Seller.mali, "Buy a lantern for 9"),
+    (Seller.lek, "Buy a coffee for 3"),
+  ] {
+    hail(tab, seller)
+    expect tab.is_enabled(label)
+  }
 }
 
 test "left alone, the coin reaches Heng as change, and the strip follows it there" {
@@ -66,14 +83,12 @@ test "left alone, the coin reaches Heng as change, and the strip follows it ther
 
 test "a payment that's short, or has a coin to spare, is explained and can't be tossed" {
   tab = open_night(1)
-  hail(tab, "Lek")
-  tab.click("Buy a coffee for 3")
-  pick(tab, [2])
+  prepare_move(tab, :buy(:coffee, Coins { twos: 1 }))
   expect tab.is_visible("Pick coins worth 1 more.") and tab.is_disabled("Toss")
-  pick(tab, [3, 4])
+  pick_coins(tab, Coins { twos: 1, ones: 2 })
   expect tab.is_visible("That’s a coin more than the price needs. Put one back.")
   expect tab.is_disabled("Toss")
-  pick(tab, [3])
+  pick_coins(tab, Coins { twos: 1, ones: 1 })
   expect not tab.is_disabled("Toss")
 }
 
@@ -99,32 +114,26 @@ test "change that can't be counted out is explained, beside what the good would 
 
 test "a boat that's out of reach can be planned for, but not paid" {
   tab = open_night(1)
-  hail(tab, "Noi")
-  tab.click("Buy limes for 3")
-  pick(tab, [1])
+  prepare_move(tab, limes_for_ten)
   expect tab.is_visible("Auntie Noi is out of reach.") and tab.is_disabled("Toss")
   expect coins_in(tab, ".forecast") == "5 2" and tab.is_visible("In reach in 3 turns")
 }
 
 test "hailing another boat puts a half-made deal away" {
   tab = open_night(1)
-  hail(tab, "Lek")
-  tab.click("Buy a coffee for 3")
-  pick(tab, [1])
+  prepare_move(tab, coffee_for_ten)
   expect tab.count(css("aside [aria-pressed=true]")) == 2
-  hail(tab, "Somchai")
+  hail(tab, :somchai)
   expect tab.count(css("aside [aria-pressed=true]")) == 0 and tab.is_disabled("Toss")
 }
 
 test "breaking a coin picks the small ones for you, and turns can be taken back" {
   tab = open_night(1)
-  hail(tab, "Lek")
-  tab.click("Buy a coffee for 3")
-  pick(tab, [1])
-  toss(tab, "Toss")
+  play_moves(tab, [coffee_for_ten])
   tab.click("Break a 5")
   expect coins_in(tab, ".purse [aria-pressed=true]") == "2 2 1"
-  toss(tab, "Toss")
+  tab.click("Toss")
+  let_coins_land()
   expect tin(tab, "you") == "5 5 1"
   tab.click("Take back")
   expect tin(tab, "you") == "5 2 2 1 1"
@@ -136,7 +145,7 @@ test "breaking a coin picks the small ones for you, and turns can be taken back"
 test "the holder's stall counts the plain 2s that are in the way" {
   tab = open_night(1)
   expect tab.has_text(css(".forecast"), "Auntie Noi will give 5 plain 2s before Grandmother’s.")
-  hail(tab, "Lek")
+  hail(tab, :lek)
   expect not tab.has_text(css(".forecast"), "plain 2s")
 }
 
@@ -154,7 +163,7 @@ test "keys deal, wait and take back, but not from behind a dialog" {
   wait(5s)
   expect tab.is_visible("9:30 pm")
   tab.press("z")
-  hail(tab, "Lek")
+  hail(tab, :lek)
   tab.click("About the coin")
   tab.press("t")
   expect tab.has_text(css(".tale"), "Business advice?")
@@ -171,7 +180,7 @@ test "on a phone the page fits, and a toss brings the picture back into view" {
   set_time_limit(2m)
   tab = open_night(1)
   tab.resize(360, 640)
-  buy(tab, "Lek", "a coffee for 3", [1])
+  play_moves(tab, [coffee_for_ten])
   expect not tab.overflows_horizontally(css("html"))
   expect tab.bounding_box(css(".stage")).y >= 0.0
 }
@@ -179,7 +188,7 @@ test "on a phone the page fits, and a toss brings the picture back into view" {
 test "a turn plays out with sound, which stays off once it's turned off" {
   set_time_limit(2m)
   tab = open_tab("/")
-  buy(tab, "Daeng", "rambutans for 2", [1])
+  play_moves(tab, [rambutans_for_ten])
   expect tin(tab, "you") == "5 2 2 1 1"
   tab.click("Turn sound off")
   tab.reload()
@@ -202,13 +211,13 @@ test "no key that's held down plays or takes back a second turn" {
     for key in keys.map(command => "{command.keys}") + ["enter", "space"] {
       tab.focus(button)
       tab.key_down(key)
-      wait(9s)
+      let_coins_land()
       after_one_press = tab.texts(css(".now b"))
       tab.key_repeat(key)
-      wait(9s)
+      let_coins_land()
       expect tab.texts(css(".now b")) == after_one_press
       tab.key_up(key)
-      wait(9s)
+      let_coins_land()
     }
   }
 }

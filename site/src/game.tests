@@ -1,15 +1,16 @@
 import json
 import random
 import test_tabs { css, open_tab, role }
-import ./playing { buy, open_night, skip_ahead, tin, wait_turns }
+import ./playing { open_night, play_moves, skip_ahead, tin, wait_turns }
 import ./rules/coins { Coins }
+import ./rules/samples { coffee_for_ten }
 import ./words/phrases { clock }
 
 with test_tabs
 
 test "a night carries on after a reload, and can still be taken back" {
   tab = open_night(1)
-  buy(tab, "Lek", "a coffee for 3", [1])
+  play_moves(tab, [coffee_for_ten])
   tab.reload()
   expect tin(tab, "you") == "5 2 2 1 1" and tab.has_text(css(".tale"), "I’m the manager")
   tab.click("Take back")

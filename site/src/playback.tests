@@ -1,18 +1,13 @@
 import test_tabs { BrowserTab, css, wait }
-import ./playing { coins_in, hail, open_night, pick, tin, toss, wait_turns }
+import ./playing { begin_move, coins_in, open_night, play_moves, prepare_move, tin, wait_turns }
+import ./rules/samples { rambutans_for_ten }
 
 with test_tabs
 
 // Daeng is a long toss away, and her change from a 10 is 5 + 2 + 1.
-fn offer_ten_for_rambutans(tab: BrowserTab) {
-  hail(tab, "Daeng")
-  tab.click("Buy rambutans for 2")
-  pick(tab, [1])
-}
-
 test "the payment flies, and then the change, and what falls short stays on the bed" {
   tab = open_night(1)
-  offer_ten_for_rambutans(tab)
+  prepare_move(tab, rambutans_for_ten)
   expect tab.is_visible("(a 1 falls short)")
   tab.click("Toss")
   expect coins_in(tab, ".in-the-air") == "10" and tin(tab, "you") == "2 1 1"
@@ -20,7 +15,7 @@ test "the payment flies, and then the change, and what falls short stays on the 
   expect coins_in(tab, ".in-the-air") == "5 2 1" and tin(tab, "daeng") == "20 10 10 5"
   wait(5s)
   expect tin(tab, "you") == "5 2 2 1 1" and coins_in(tab, ".bed") == "1"
-  toss(tab, "Wait")
+  wait_turns(tab, 1)
   expect coins_in(tab, ".bed").starts_with("1")
 }
 
@@ -37,17 +32,15 @@ test "the picture has all 43 coins at every moment" {
   always(
     () => tab.count(css(".scene .coin")) == 43,
     () => {
-      offer_ten_for_rambutans(tab)
-      toss(tab, "Toss")
-      for _ in 0..6 { toss(tab, "Wait") }
+      play_moves(tab, [rambutans_for_ten])
+      wait_turns(tab, 6)
     },
   )
 }
 
 test "no second turn starts while coins are in the air, and Skip lands them" {
   tab = open_night(1)
-  offer_ten_for_rambutans(tab)
-  tab.click("Toss")
+  begin_move(tab, rambutans_for_ten)
   expect tab.is_disabled("Toss") and tab.is_disabled("Wait")
   tab.click("Skip")
   expect tin(tab, "you") == "5 2 2 1 1" and not tab.is_disabled("Wait")
@@ -55,8 +48,7 @@ test "no second turn starts while coins are in the air, and Skip lands them" {
 
 test "a turn can be taken back in the middle of a toss" {
   tab = open_night(1)
-  offer_ten_for_rambutans(tab)
-  tab.click("Toss")
+  begin_move(tab, rambutans_for_ten)
   wait(1500ms)
   tab.click("Take back")
   wait(5s)
@@ -67,8 +59,7 @@ test "with reduced motion, a turn is over at once" {
   set_time_limit(2m)
   tab = open_night(1)
   tab.set_reduced_motion(true)
-  offer_ten_for_rambutans(tab)
-  tab.click("Toss")
+  begin_move(tab, rambutans_for_ten)
   expect tin(tab, "you") == "5 2 2 1 1"
 }
 

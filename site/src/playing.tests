@@ -22,7 +22,7 @@ pub fn skip_ahead(tab: BrowserTab, seed: Seed, moves: [Move]) {
   tab.store(:local, "progress", json.encode(Progress { seed, moves }))
 }
 
-pub table short_name(seller: Seller) -> Str {
+table short_name(seller: Seller) -> Str {
   :noi     => "Noi"
   :daeng   => "Daeng"
   :heng    => "Heng"
@@ -31,67 +31,10 @@ pub table short_name(seller: Seller) -> Str {
   :lek     => "Lek"
 }
 
-pub fn hail(tab: BrowserTab, name: Str) { tab.click(role(:tab, name)) }
+pub fn hail(tab: BrowserTab, seller: Seller) { tab.click(role(:tab, short_name(seller))) }
 
-// Presses the button that plays a turn, and waits for the coins to land.
-pub fn toss(tab: BrowserTab, button: Str) {
-  tab.click(button)
-  wait(9s)
-}
-
-// `positions` counts along the purse from 1, largest coin first.
-pub fn pick(tab: BrowserTab, positions: [Int]) {
-  for position in positions { tab.click(css(".purse button:nth-child({position})")) }
-}
-
-pub fn buy(tab: BrowserTab, name: Str, offer: Str, positions: [Int]) {
-  hail(tab, name)
-  tab.click("Buy {offer}")
-  pick(tab, positions)
-  toss(tab, "Toss")
-}
-
-// Makes a deal for which there are no coins to pick.
-pub fn deal(tab: BrowserTab, name: Str, offer: Str, button: Str) {
-  hail(tab, name)
-  tab.click(offer)
-  toss(tab, button)
-}
-
-pub fn wait_turns(tab: BrowserTab, count: Int) {
-  for _ in 0..count { toss(tab, "Wait") }
-}
-
-// The coins that are drawn within `place`, with an O for the one with the hole.
-pub fn coins_in(tab: BrowserTab, place: Str) -> Text {
-  tab.texts(css("{place} .coin")).map(face => if face.is_empty() { "O" } else { face }).join(" ")
-}
-
-pub fn tin(tab: BrowserTab, owner: Str) -> Text { coins_in(tab, ".scene .of-{owner} .tin") }
-
-// Makes any move with the page's own controls, and leaves its coins in the air.
-pub fn begin_move(tab: BrowserTab, move: Move) {
-  prepare_move(tab, move)
-  tab.click(if move == :wait { "Wait" } else { css(".buttons .primary") })
-}
-
-// Does all but press the button that plays the move.
-pub fn prepare_move(tab: BrowserTab, move: Move) {
-  seller = move.hailed() else return
-  hail(tab, short_name(seller))
-  match move {
-    :buy(good, _) => tab.click(css("[aria-label^='Buy {good.noun} ']"))
-    :sell(good) => tab.click("Sell {good.noun} for {good.offer}")
-    :break_coin(_, large, _) => tab.click("Break a {large.value}")
-    :ask(_, topic) =>
-      tab.click(if topic == :the_coin { "About the coin" } else { "About the candles" })
-    :wait => {}
-  }
-
-  if move is :buy(_, hand) | :break_coin(_, _, hand) { pick_just(tab, hand) }
-}
-
-fn pick_just(tab: BrowserTab, hand: Coins) {
+// Presses coins in the purse until just those in `hand` are picked.
+pub fn pick_coins(tab: BrowserTab, hand: Coins) {
   purse = tab.texts(css(".purse .coin"))
   for i, face in purse {
     is_wanted =
@@ -101,13 +44,51 @@ fn pick_just(tab: BrowserTab, hand: Coins) {
   }
 }
 
+// Does all but press the button that plays the move.
+pub fn prepare_move(tab: BrowserTab, move: Move) {
+  hail(tab, move.hailed() else return)
+  match move {
+    :buy(good, _) => tab.click(css("[aria-label^='Buy {good.noun} ']"))
+    :sell(good) => tab.click("Sell {good.noun} for {good.offer}")
+    :break_coin(_, large, _) => tab.click("Break a {large.value}")
+    :ask(_, topic) =>
+      tab.click(if topic == :the_coin { "About the coin" } else { "About the candles" })
+    :wait => {}
+  }
+
+  if move is :buy(_, hand) | :break_coin(_, _, hand) { pick_coins(tab, hand) }
+}
+
+// Makes the move, and leaves its coins in the air.
+pub fn begin_move(tab: BrowserTab, move: Move) {
+  prepare_move(tab, move)
+  tab.click(match move {
+    :buy(_, _) | :break_coin(_, _, _) => "Toss"
+    :sell(_) => "Sell"
+    :ask(_, _) => "Ask"
+    :wait => "Wait"
+  })
+}
+
+// A turn has at most four tosses, and each takes at most two seconds.
+pub fn let_coins_land() { wait(9s) }
+
 // Plays the moves with the page's own controls.
 pub fn play_moves(tab: BrowserTab, moves: [Move]) {
   for move in moves {
     begin_move(tab, move)
-    wait(9s)
+    let_coins_land()
   }
 }
+
+pub fn wait_turns(tab: BrowserTab, count: Int) { play_moves(tab, List.filled(count, Move.wait)) }
+
+// The coins that are drawn within `place`, with an O for the one with the hole.
+pub fn coins_in(tab: BrowserTab, place: Str) -> Text {
+  tab.texts(css("{place} .coin")).map(face => if face.is_empty() { "O" } else { face }).join(" ")
+}
+
+pub fn tin(tab: BrowserTab, owner: Str) -> Text { coins_in(tab, ".scene .of-{owner} .tin") }
 
 pub fn read_diary(tab: BrowserTab) -> List<Text> {
   tab.click("Diary")

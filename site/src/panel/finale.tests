@@ -1,10 +1,12 @@
 import test_tabs { BrowserTab, css }
 import ../playing {
-  buy, deal, hail, open_night, pick, play_moves, prepare_move, skip_ahead, tin, toss, wait_turns,
+  hail, let_coins_land, open_night, play_moves, prepare_move, skip_ahead, tin, wait_turns,
 }
 import ../rules/coins { Coins }
 import ../rules/night { Night }
-import ../rules/samples { careless_night, limes_for_ten }
+import ../rules/samples {
+  careless_night, coffee_for_ten, limes_for_five, night_13_win, night_1_win,
+}
 
 with test_tabs
 
@@ -12,31 +14,31 @@ fn endings_shown(tab: BrowserTab) -> List<Text> { tab.texts(css("dialog h2, dial
 
 test "the coin comes home as change, and the courtship goes on as it was" {
   tab = open_night(1)
-  buy(tab, "Lek", "a coffee for 3", [2, 3])
-  wait_turns(tab, 2)
-  buy(tab, "Noi", "limes for 3", [1])
-  deal(tab, "Noi", "Sell a coffee for 5", "Sell")
-  deal(tab, "Heng", "Break a 5", "Toss")
+  play_moves(tab, night_1_win[..5])
+  hail(tab, :heng)
+  tab.click("Break a 5")
+  tab.click("Toss")
+  let_coins_land()
   expect tab.has_text(css(".forecast"), "Auntie Noi can’t make 7 in change.")
-  hail(tab, "Noi")
-  tab.click("Buy limes for 3")
-  pick(tab, [1])
+  prepare_move(tab, limes_for_five)
   expect tab.is_visible("That’s Grandmother’s coin!")
-  toss(tab, "Toss")
+  tab.click("Toss")
+  let_coins_land()
   expect endings_shown(tab) == ["Correct Change", "Still Owing"] and tin(tab, "you").has('O')
 
   tab.click("Look around")
   expect tab.is_disabled("Wait") and tab.is_disabled("Buy limes for 3")
   tab.click("Take back")
-  buy(tab, "Noi", "limes for 3", [1])
+  play_moves(tab, [limes_for_five])
   expect endings_shown(tab) == ["Correct Change", "Still Owing"]
 }
 
+// This is the example in README.md.
 test "night 13 is won in four turns, and its ending can be closed and read again" {
   tab = open_night(13)
-  play_moves(tab, [:buy(:pineapple, Coins { fives: 1, twos: 1 }), :sell(:pineapple), limes_for_ten])
+  play_moves(tab, night_13_win[..3])
   expect tab.is_visible("Grandmother’s is the only 2 left in Auntie Noi’s tin.")
-  play_moves(tab, [:buy(:mango, Coins { tens: 1 })])
+  play_moves(tab, night_13_win[3..])
   expect endings_shown(tab) == ["Correct Change", "Still Owing"]
   tab.click("Look around")
   expect tab.count(css("dialog")) == 0 and tab.texts(css(".closing p")) == ["The night is over."]
@@ -46,22 +48,22 @@ test "night 13 is won in four turns, and its ending can be closed and read again
 
 test "small coins in Somchai's tin spoil it, and you're warned first" {
   tab = open_night(1)
-  buy(tab, "Lek", "a coffee for 3", [1])
+  play_moves(tab, [coffee_for_ten])
   wait_turns(tab, 8)
-  hail(tab, "Somchai")
+  hail(tab, :somchai)
   tab.click("Break a 5")
   expect tab.is_visible("This would fix Somchai’s change.")
-  toss(tab, "Toss")
+  tab.click("Toss")
+  let_coins_land()
   wait_turns(tab, 8)
   expect endings_shown(tab) == ["In Circulation", "Even"]
 }
 
 test "fixing his change does no harm once he has the lantern" {
   tab = open_night(1)
-  buy(tab, "Lek", "a coffee for 3", [1])
+  play_moves(tab, [coffee_for_ten])
   wait_turns(tab, 7)
-  buy(tab, "Mali", "a lantern for 9", [1, 2, 3])
-  deal(tab, "Somchai", "Sell a lantern for 10", "Sell")
+  play_moves(tab, [:buy(:lantern, Coins { fives: 1, twos: 2 }), :sell(:lantern)])
   wait_turns(tab, 8)
   expect endings_shown(tab) == ["In Circulation", "One Rope"]
 }
@@ -73,7 +75,8 @@ test "you're warned before you toss Somchai 2s that will fix his change only lat
   skip_ahead(tab, 18, moves[..6])
   prepare_move(tab, moves[6])
   was_warned = tab.is_visible("This would fix Somchai’s change.")
-  toss(tab, "Toss")
+  tab.click("Toss")
+  let_coins_land()
   wait_turns(tab, 11)
   expect endings_shown(tab) == ["In Circulation", "Even"]
   expect was_warned

@@ -1,8 +1,10 @@
 import test_tabs { BrowserTab, css }
-import ../playing { begin_move, buy, deal, open_night, play_moves, skip_ahead, toss, wait_turns }
+import ../playing { begin_move, open_night, play_moves, skip_ahead, wait_turns }
 import ../rules/coins { Coins }
 import ../rules/night { Night, Seed }
-import ../rules/samples { careless_night, is_candle_at_its_price, sample_setting }
+import ../rules/samples {
+  break_somchais_five, careless_night, coffee_for_ten, is_candle_at_its_price, sample_setting,
+}
 import ../rules/setting { Setting }
 
 with test_tabs
@@ -15,7 +17,7 @@ test "the strip tells the time, and what's coming" {
     "10:30 pm. Downpour. The coin is a long toss away. Old Heng is due to buy limes, by an easy toss.",
     "11:00 pm. Downpour. The coin is an easy toss away.",
   ]
-  toss(tab, "Wait")
+  wait_turns(tab, 1)
   expect tab.texts(css(".now > *")) == ["9:30 pm", "Downpour, 17 turns left"]
   expect tab.attribute(css(".hours .past"), "data-tip")
     == "9:00 pm. Steady rain. Somchai is due to buy a candle, by an easy toss."
@@ -54,9 +56,9 @@ test "all that a mouse finds by hovering can be found with the keyboard" {
 
 test "once Somchai has paid just the price, he isn't due again" {
   tab = open_night(1)
-  buy(tab, "Lek", "a coffee for 3", [1])
+  play_moves(tab, [coffee_for_ten])
   wait_turns(tab, 8)
-  deal(tab, "Somchai", "Break a 5", "Toss")
+  play_moves(tab, [break_somchais_five])
   expect tab.count(css(".hours li:not(.past) .of-somchai")) == 2
   wait_turns(tab, 1)
   expect tab.count(css(".hours li:not(.past) .of-somchai")) == 0

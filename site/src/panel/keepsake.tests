@@ -5,7 +5,9 @@ import ../playing {
 }
 import ../rules/coins { Coins }
 import ../rules/market { Move }
-import ../rules/samples { limes_for_five, limes_for_ten, night_1_win, night_2_win, night_3_win }
+import ../rules/samples {
+  limes_for_five, limes_for_ten, night_13_win, night_1_win, night_2_win, night_3_win,
+}
 
 with test_tabs
 
@@ -147,13 +149,6 @@ test "a night that's lost goes into the book too, even where nothing can be save
 }
 
 fn endings_shown(tab: BrowserTab) -> List<Text> { tab.texts(css("dialog h2, dialog h3")) }
-
-const night_13_win: List<Move> = [
-  :buy(:pineapple, Coins { fives: 1, twos: 1 }),
-  :sell(:pineapple),
-  limes_for_ten,
-  :buy(:mango, Coins { tens: 1 }),
-]
 
 test "a favor earns its page in a night that's won, and not in one that's lost" {
   set_time_limit(3m)

@@ -1,14 +1,13 @@
 import json
 import test_tabs { BrowserTab, css, open_tab, role, wait }
 import ../playing {
-  begin_move, coins_in, open_night, open_with_favors, play_moves, press_beside, promise_favor,
-  promise_tonight, read_diary, tin, wait_turns,
+  begin_move, coins_in, let_coins_land, open_night, open_with_favors, play_moves, press_beside,
+  promise_favor, promise_tonight, read_diary, tin, wait_turns,
 }
 import ../rules/coins { Coins }
-import ../rules/market { Move }
 import ../rules/night { Seed, last_seed }
 import ../rules/progress { Progress }
-import ../rules/samples { limes_for_ten, night_1_win }
+import ../rules/samples { limes_for_ten, night_1_win, pineapple_for_seven }
 
 with test_tabs
 
@@ -30,7 +29,7 @@ test "a promise stays with its night, in every tab, and is ticked while the sale
   expect tab.is_visible(pineapple_promised) and other.is_visible(pineapple_promised)
   expect tab.is_visible("9:00 pm") and tin(tab, "you") == purse
 
-  play_moves(tab, [:buy(:pineapple, Coins { fives: 1, twos: 1 })])
+  play_moves(tab, [pineapple_for_seven])
   expect not is_ticked(tab)
   play_moves(tab, [:sell(:pineapple), :wait])
   tab.reload()
@@ -71,8 +70,6 @@ test "the book says so when every night has been begun" {
   expect tab.has_text(css(".life.of-mali [role=alert]"), "There’s no night left for this promise.")
   expect tab.address() == "/?night=1" and tab.count(css(".promised")) == 0
 }
-
-const pineapple_for_seven = Move.buy(:pineapple, Coins { fives: 1, twos: 1 })
 
 // What the open book says beside her favor. It has to say nothing beside any other.
 fn hitch_of(tab: BrowserTab, seller: Seller) -> Text {
@@ -115,7 +112,7 @@ test "a sale that's been made is ticked at once, even in the air, and the promis
   tab = open_with_favors(21)
   play_moves(tab, [:buy(:lantern, Coins { fives: 1, twos: 1, ones: 1 })])
   begin_move(tab, :sell(:lantern))
-  wait(each(0s, 9s))
+  if each(false, true) { let_coins_land() }
   promise_tonight(tab, :somchai)
   expect tab.is_visible("Promised: a lantern for Somchai") and is_ticked(tab)
   tab.click("Book")

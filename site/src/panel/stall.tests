@@ -1,19 +1,15 @@
 import test_tabs { css, wait }
-import ../playing { begin_move, coins_in, hail, open_night, prepare_move, skip_ahead, wait_turns }
+import ../playing { coins_in, hail, open_night, play_moves, prepare_move, skip_ahead, wait_turns }
 import ../rules/coins { Coins }
 import ../rules/night { Night }
-import ../rules/samples { careless_night }
+import ../rules/samples { careless_night, limes_for_five, limes_for_ten }
 
 with test_tabs
 
 test "Noi has no more limes to spare for you, and still sells some to Daeng" {
   tab = open_night(13)
   wait_turns(tab, 1)
-  for coin in [Coin.ten, :five, :five] {
-    begin_move(tab, :buy(:limes, Coins.just(coin)))
-    wait(9s)
-  }
-
+  play_moves(tab, [limes_for_ten, limes_for_five, limes_for_five])
   expect tab.texts(css("[aria-label^=Buy] small")) == ["0 to spare", "3 to spare"]
   prepare_move(tab, :buy(:limes, Coins { twos: 2 }))
   expect coins_in(tab, ".purse [aria-pressed=true]") == "2 2"
@@ -57,8 +53,8 @@ test "every stall counts down what's to spare by your purchases alone, and says 
 test "a stall that's out of reach says when it will be back, or that it won't" {
   tab = open_night(1)
   wait_turns(tab, 13)
-  hail(tab, "Somchai")
+  hail(tab, :somchai)
   expect tab.texts(css(".whereabouts")) == ["Gone for the night"]
-  hail(tab, "Mali")
+  hail(tab, :mali)
   expect tab.texts(css(".whereabouts")) == ["In reach in 4 turns"]
 }

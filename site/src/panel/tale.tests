@@ -1,21 +1,21 @@
 import test_tabs { BrowserTab, css }
-import ../playing { buy, hail, open_night, play_moves, read_diary, toss, wait_turns }
+import ../playing { open_night, play_moves, read_diary, wait_turns }
 import ../rules/cast { Seller }
 import ../rules/coins { Coins }
-import ../rules/samples { night_2_win, night_3_win }
+import ../rules/samples {
+  break_somchais_five, coffee_for_five, coffee_for_ten, night_2_win, night_3_win,
+}
 
 with test_tabs
 
 test "each purchase opens a little more of a life, and the diary keeps it all" {
   tab = open_night(1)
   expect tab.has_text(css(".tale"), "three boats away")
-  buy(tab, "Lek", "a coffee for 3", [1])
+  play_moves(tab, [coffee_for_ten])
   expect tab.has_text(css(".tale"), "I’m the manager")
-  buy(tab, "Lek", "a coffee for 3", [1])
+  play_moves(tab, [coffee_for_five])
   expect tab.has_text(css(".tale"), "the night bus")
-  hail(tab, "Daeng")
-  tab.click("About the candles")
-  toss(tab, "Ask")
+  play_moves(tab, [:ask(:daeng, :the_candles)])
   expect tab.has_text(css(".tale"), "the only theater we have")
 
   tab.click("Diary")
@@ -48,7 +48,7 @@ test "a night picks up where the book stood at its first turn, and afresh from d
 
 test "a seller has other words for a second sale of the same good" {
   tab = open_night(3)
-  play_moves(tab, [:buy(:coffee, Coins { tens: 1 }), :buy(:coffee, Coins { fives: 1 })])
+  play_moves(tab, [coffee_for_ten, coffee_for_five])
   play_moves(tab, [:sell(:coffee), :sell(:coffee)])
   diary = read_diary(tab)
   expect diary[3].starts_with("Auntie Noi. “That child makes it stronger every week.”")
@@ -63,9 +63,9 @@ fn ask_about_candles(tab: BrowserTab, seller: Seller) -> Text {
 test "Somchai speaks of his change once he has had it, and the diary keeps what he said before" {
   set_time_limit(2m)
   tab = open_night(1)
-  play_moves(tab, [:buy(:coffee, Coins { tens: 1 })])
+  play_moves(tab, [coffee_for_ten])
   wait_turns(tab, 8)
-  play_moves(tab, [:break_coin(:somchai, :five, Coins { twos: 2, ones: 1 })])
+  play_moves(tab, [break_somchais_five])
   expect tab.texts(css(".now b")) == ["2:00 am"]
   before = ask_about_candles(tab, :somchai)
   expect before.contains("She never has change, so I have to keep going back.")

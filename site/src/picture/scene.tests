@@ -1,6 +1,6 @@
 // These play whole nights on the page, and compare the picture with the proved rules.
 import test_tabs { BoundingBox, BrowserTab, css, wait }
-import ../playing { begin_move, coins_in, hail, open_night, short_name, tin, wait_turns, windows }
+import ../playing { begin_move, coins_in, hail, open_night, play_moves, tin, wait_turns, windows }
 import ../rules/canal { Range }
 import ../rules/coins { Coin }
 import ../rules/market { Turn }
@@ -27,14 +27,7 @@ test "the picture always has every kind of coin in full, and each lands where th
   tab = open_night(seed)
   var market = copy night.dusk
   for move in moves {
-    always(
-      () => kinds_drawn(tab) == at_dusk,
-      () => {
-        begin_move(tab, move)
-        wait(9s)
-      },
-    )
-
+    always(() => kinds_drawn(tab) == at_dusk, () => play_moves(tab, [move]))
     _ = market.play(move)
     expect tin(tab, "you") == faces(market.purse().list())
     for seller in Seller.all {
@@ -100,7 +93,7 @@ test "all night, as the window changes, a boat answers exactly when it's drawn i
     tab.resize(width, height)
     var answering = List<Seller>(), easy = List<Seller>()
     for seller in Seller.all {
-      hail(tab, short_name(seller))
+      hail(tab, seller)
       tab.click("About the coin")
       if tab.is_enabled(css(".buttons .primary")) { answering.push(seller) }
       if tab.is_visible("An easy toss") { easy.push(seller) }

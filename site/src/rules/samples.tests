@@ -59,6 +59,13 @@ pub fn careless_night(take market: Market, whim: Int) -> List<Move> {
 
 pub const limes_for_ten = Move.buy(:limes, Coins { tens: 1 })
 pub const limes_for_five = Move.buy(:limes, Coins { fives: 1 })
+pub const coffee_for_ten = Move.buy(:coffee, Coins { tens: 1 })
+pub const coffee_for_five = Move.buy(:coffee, Coins { fives: 1 })
+pub const rambutans_for_ten = Move.buy(:rambutans, Coins { tens: 1 })
+pub const pineapple_for_seven = Move.buy(:pineapple, Coins { fives: 1, twos: 1 })
+
+// In night 1, after `coffee_for_ten` and eight waits, this lets Somchai pay just a candle's price.
+pub const break_somchais_five = Move.break_coin(:somchai, :five, Coins { twos: 2, ones: 1 })
 
 // These win the nights that they're named for.
 pub const night_1_win: List<Move> = [
@@ -85,4 +92,11 @@ pub const night_3_win: List<Move> = [
   :sell(:noodles),
   limes_for_ten,
   limes_for_ten,
+]
+
+pub const night_13_win: List<Move> = [
+  pineapple_for_seven,
+  :sell(:pineapple),
+  limes_for_ten,
+  :buy(:mango, Coins { tens: 1 }),
 ]
