@@ -1,7 +1,7 @@
 import test_tabs { BrowserTab, css, open_tab, wait }
 import ./playing {
-  let_coins_land, open_night, open_with_favors, play_moves, promise_favor, promise_tonight,
-  skip_ahead, wait_turns,
+  let_coins_land, open_night, open_with_favors, play_moves, promise_another_night, promise_tonight,
+  skip_ahead, store_book_lacking, time_to_promise, wait_turns,
 }
 import ./rules/cast { Seller }
 import ./rules/coins { Coins }
@@ -119,7 +119,7 @@ test "Noi's favor is promised from the ending, and her advice keeps it" {
 
   tab.click("Open the book")
   tab.click("Promise it")
-  wait(100ms)
+  wait(time_to_promise)
   expect tab.count(css("dialog")) == 0
   tab.reload()
   expect tab.is_visible("Night 4") and tab.is_visible("9:00 pm")
@@ -145,7 +145,8 @@ test "followed from dusk she keeps any promise, though a reload makes her forget
   set_time_limit(3m)
   seller = each(Seller.all)
   tab = open_night(1000 * Int(seller) + 1)
-  promise_favor(tab, seller)
+  store_book_lacking(tab, seller)
+  promise_another_night(tab, seller)
   for _ in 0..3 { expect take_advice(tab).size == 1 }
   tab.reload()
   follow_her(tab)
@@ -155,7 +156,8 @@ test "followed from dusk she keeps any promise, though a reload makes her forget
 test "she finds another way to keep a promise once you've strayed from hers" {
   set_time_limit(2m)
   tab = open_night(12)
-  promise_favor(tab, :noi)
+  store_book_lacking(tab, :noi)
+  promise_another_night(tab, :noi)
   wait_turns(tab, 5)
   follow_her(tab)
   expect pages_earned(tab) == ["You’ve earned Auntie Noi’s last page"]
@@ -164,7 +166,8 @@ test "she finds another way to keep a promise once you've strayed from hers" {
 test "she says so when she sees only a way to the coin, and suggests that" {
   set_time_limit(2m)
   tab = open_night(115)
-  promise_favor(tab, :noi)
+  store_book_lacking(tab, :noi)
+  promise_another_night(tab, :noi)
   skip_ahead(tab, 116, careless_night(Night.from_seed(116).dusk, 116)[..17])
   expect take_advice(tab) == [only_the_coin, "“This, child. It could be home in 1 turn.”"]
   expect tab.is_visible("Correct Change") and pages_earned(tab) == []
@@ -175,7 +178,9 @@ test "advice is put away when another tab promises the night" {
   tab = open_night(13)
   tab.click(question)
   expect tab.count(css(".advice")) == 1
-  promise_favor(open_tab("/?night=12"), :noi)
+  other = open_tab("/?night=12")
+  store_book_lacking(other, :noi)
+  promise_another_night(other, :noi)
   expect tab.count(css(".promised")) == 1 and tab.count(css(".advice")) == 0
 }
 

@@ -97,18 +97,33 @@ pub fn read_diary(tab: BrowserTab) -> List<Text> {
   passages
 }
 
+// The headings of the ending that's open.
+pub fn endings_shown(tab: BrowserTab) -> List<Text> { tab.texts(css("dialog h2, dialog h3")) }
+
+// How many confidences each seller has to tell, in the order of `Seller.all`.
+pub const every_confidence = [6, 6, 6, 3, 6, 3]
+
 // Saves a book that has these counts, in the order of `Seller.all`, and these last pages.
 pub fn store_book(tab: BrowserTab, told: [Int], last_pages: [Seller]) {
   pages = json.encode(last_pages.map(seller => "{seller.name}"))
   tab.store(:local, "book", "\{\"told\":{json.encode(told.map(n => n))},\"last_pages\":{pages}}")
 }
 
-// Saves a book with every confidence and every page but this seller's, and promises her favor.
-pub fn promise_favor(tab: BrowserTab, seller: Seller) {
-  store_book(tab, [6, 6, 6, 3, 6, 3], Seller.all.filter(other => other != seller))
-  tab.click("Book")
-  press_beside(tab, seller, "Promise it")
-  wait(100ms)
+// Saves a book that has every confidence, and every last page but this seller's.
+pub fn store_book_lacking(tab: BrowserTab, seller: Seller) {
+  store_book(tab, every_confidence, Seller.all.filter(other => other != seller))
+}
+
+// Opens a night, with a book that has every confidence and no last pages.
+pub fn open_with_favors(seed: Int) -> BrowserTab {
+  tab = open_night(seed)
+  store_book(tab, every_confidence, [])
+  tab
+}
+
+// If the ending is showing, the book is opened from there.
+pub fn open_book(tab: BrowserTab) {
+  tab.click(if tab.is_visible("Open the book") { "Open the book" } else { "Book" })
 }
 
 // Presses one of the buttons beside her favor, in the book that's open.
@@ -116,15 +131,17 @@ pub fn press_beside(tab: BrowserTab, seller: Seller, button: Str) {
   tab.click(css(".life.of-{seller.name} button", text: button))
 }
 
-// Opens a night, with a book that has all 30 confidences and no last pages.
-pub fn open_with_favors(seed: Int) -> BrowserTab {
-  tab = open_night(seed)
-  store_book(tab, [6, 6, 6, 3, 6, 3], [])
-  tab
+// A press has its answer within this time, since it waits 50 ms before it takes the lock.
+pub const time_to_promise = 100ms
+
+pub fn promise_another_night(tab: BrowserTab, seller: Seller) {
+  open_book(tab)
+  press_beside(tab, seller, "Promise it")
+  wait(time_to_promise)
 }
 
 pub fn promise_tonight(tab: BrowserTab, seller: Seller) {
-  tab.click(if tab.is_visible("Open the book") { "Open the book" } else { "Book" })
+  open_book(tab)
   press_beside(tab, seller, "Promise for tonight")
-  wait(100ms)
+  wait(time_to_promise)
 }

@@ -1,6 +1,7 @@
 import test_tabs { BrowserTab, css }
 import ../playing {
-  hail, let_coins_land, open_night, play_moves, prepare_move, skip_ahead, tin, wait_turns,
+  endings_shown, hail, let_coins_land, open_night, play_moves, prepare_move, skip_ahead, tin,
+  wait_turns,
 }
 import ../rules/coins { Coins }
 import ../rules/night { Night }
@@ -9,8 +10,6 @@ import ../rules/samples {
 }
 
 with test_tabs
-
-fn endings_shown(tab: BrowserTab) -> List<Text> { tab.texts(css("dialog h2, dialog h3")) }
 
 test "the coin comes home as change, and the courtship goes on as it was" {
   tab = open_night(1)

@@ -1,5 +1,5 @@
 import test_tabs { BrowserTab, css }
-import ../playing { begin_move, open_night, play_moves, skip_ahead, wait_turns }
+import ../playing { begin_move, endings_shown, open_night, play_moves, skip_ahead, wait_turns }
 import ../rules/coins { Coins }
 import ../rules/night { Night, Seed }
 import ../rules/samples {
@@ -117,7 +117,7 @@ test "change that Somchai would get at his next candle counts for the ending, an
   expect tab.texts(css(".now b")) == ["5:30 am"] and somchais_hours(tab) == all_his_hours
   play_moves(tab, [:ask(:noi, :the_candles)])
   expect tab.texts(css(".tale p"))[0].starts_with("Auntie Noi. “Six years of wrong change.")
-  expect tab.texts(css("dialog h2, dialog h3")) == ["In Circulation", "Even"]
+  expect endings_shown(tab) == ["In Circulation", "Even"]
 }
 
 test "at any turn, Somchai is due at just those of his hours that began with his change unfixed" {

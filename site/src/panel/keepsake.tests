@@ -1,7 +1,7 @@
 import test_tabs { BrowserTab, css, open_tab, role }
 import ../playing {
-  open_night, open_with_favors, play_moves, promise_tonight, read_diary, store_book, wait_turns,
-  windows,
+  endings_shown, every_confidence, open_book, open_night, open_with_favors, play_moves,
+  promise_tonight, read_diary, store_book, store_book_lacking, wait_turns, windows,
 }
 import ../rules/coins { Coins }
 import ../rules/market { Move }
@@ -15,7 +15,7 @@ const both_buttons: List<Text> = ["Promise it", "Promise for tonight"]
 
 // Opens the book, from the ending if that's showing, and reads what `place` selects in it.
 fn read_book(tab: BrowserTab, place: Str) -> List<Text> {
-  tab.click(if tab.is_visible("Open the book") { "Open the book" } else { "Book" })
+  open_book(tab)
   found = tab.texts(css(".book {place}"))
   tab.click("Close")
   found
@@ -148,8 +148,6 @@ test "a night that's lost goes into the book too, even where nothing can be save
   expect says(tab, "the night bus")
 }
 
-fn endings_shown(tab: BrowserTab) -> List<Text> { tab.texts(css("dialog h2, dialog h3")) }
-
 test "a favor earns its page in a night that's won, and not in one that's lost" {
   set_time_limit(3m)
   tab = hear_all_of_noi()
@@ -195,7 +193,7 @@ test "the confidences of the winning night count toward its page" {
 test "the win that earns the sixth page brings the tenth ending, and no later win does" {
   set_time_limit(2m)
   tab = open_night(21)
-  store_book(tab, [6, 6, 6, 3, 6, 3], [:noi, :daeng, :heng, :mali, :lek])
+  store_book_lacking(tab, :somchai)
   expect read_book(tab, ".tenth-ending") == [] and read_book(tab, ".blank") == []
   lantern = Move.buy(:lantern, Coins { fives: 1, twos: 1, ones: 1 })
   play_moves(tab, [lantern])
@@ -216,7 +214,7 @@ test "the win that earns the sixth page brings the tenth ending, and no later wi
 
 test "each seller's favor is the sale that she'd like" {
   tab = open_night(1)
-  store_book(tab, [6, 6, 6, 3, 6, 3], [:lek])
+  store_book(tab, every_confidence, [:lek])
   expect read_book(tab, ".favor p") == [
     "A favor: sell Auntie Noi a pineapple, and win the night.",
     "A favor: sell Madam Daeng a mango, and win the night.",
@@ -238,7 +236,7 @@ test "How to play explains the book, favors and promises" {
 test "in any window the book fits, and Tab reaches each promise's button clear of Close" {
   set_time_limit(4m)
   tab = open_night(9999)
-  store_book(tab, [6, 6, 6, 3, 6, 3], [:heng])
+  store_book(tab, every_confidence, [:heng])
   for (width, height) in windows {
     tab.resize(width, height)
     expect tab.bounding_box(role(:button, "Book")).y

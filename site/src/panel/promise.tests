@@ -2,16 +2,20 @@ import json
 import test_tabs { BrowserTab, css, open_tab, role, wait }
 import ../playing {
   begin_move, coins_in, let_coins_land, open_night, open_with_favors, play_moves, press_beside,
-  promise_favor, promise_tonight, read_diary, tin, wait_turns,
+  promise_another_night, promise_tonight, read_diary, store_book_lacking, time_to_promise, tin,
+  wait_turns,
 }
 import ../rules/coins { Coins }
 import ../rules/night { Seed, last_seed }
 import ../rules/progress { Progress }
-import ../rules/samples { limes_for_ten, night_1_win, pineapple_for_seven }
+import ../rules/samples { night_13_win, night_1_win, pineapple_for_seven }
 
 with test_tabs
 
 const pineapple_promised = "Promised: a pineapple for Auntie Noi"
+
+// A second press that comes this soon overlaps the first.
+const before_any_answer = 10ms
 
 fn is_ticked(tab: BrowserTab) -> Bool {
   is_sold = tab.attribute(css(".promised .box"), "aria-label") == "Sold"
@@ -24,7 +28,8 @@ test "a promise stays with its night, in every tab, and is ticked while the sale
   (tab, other) = (open_night(12), open_tab("/?night=13"))
   purse = tin(other, "you")
   expect other.count(css(".promised")) == 0
-  promise_favor(tab, :noi)
+  store_book_lacking(tab, :noi)
+  promise_another_night(tab, :noi)
   expect tab.address() == "/?night=13" and tab.count(css("dialog")) == 0
   expect tab.is_visible(pineapple_promised) and other.is_visible(pineapple_promised)
   expect tab.is_visible("9:00 pm") and tin(tab, "you") == purse
@@ -51,9 +56,11 @@ test "a night that's begun or promised in another tab is passed over, and left a
   (tab, other) = (open_night(9998), open_tab("/?night=9999"))
   wait_turns(other, 1)
   other.visit("/?night=9998")
-  promise_favor(other, :noi)
+  store_book_lacking(other, :noi)
+  promise_another_night(other, :noi)
   expect other.address() == "/?night=1"
-  promise_favor(tab, :daeng)
+  store_book_lacking(tab, :daeng)
+  promise_another_night(tab, :daeng)
   expect tab.address() == "/?night=2" and tab.is_visible("Promised: a mango for Madam Daeng")
   expect other.is_visible(pineapple_promised)
   tab.visit("/?night=9999")
@@ -66,7 +73,8 @@ test "the book says so when every night has been begun" {
   var progress = Progress {}
   for seed in 1..=last_seed { progress.record(seed, [:wait]) }
   tab.store(:local, "progress", json.encode(progress))
-  promise_favor(tab, :mali)
+  store_book_lacking(tab, :mali)
+  promise_another_night(tab, :mali)
   expect tab.has_text(css(".life.of-mali [role=alert]"), "There’s no night left for this promise.")
   expect tab.address() == "/?night=1" and tab.count(css(".promised")) == 0
 }
@@ -103,7 +111,7 @@ test "a promise made partway takes no turn, moves no coin and leaves the diary a
 
   play_moves(tab, [:sell(:pineapple)])
   expect is_ticked(tab)
-  play_moves(tab, [limes_for_ten, :buy(:mango, Coins { tens: 1 })])
+  play_moves(tab, night_13_win[2..])
   expect tab.is_visible("Correct Change") and tab.is_visible("You’ve earned Auntie Noi’s last page")
 }
 
@@ -143,7 +151,7 @@ test "tonight's promise shows in both tabs, and neither can replace it" {
   }
 
   press_beside(other, :daeng, "Promise it")
-  wait(100ms)
+  wait(time_to_promise)
   expect other.address() == "/?night=14" and other.is_visible("9:00 pm")
   expect other.is_visible("Promised: a mango for Madam Daeng")
   expect nights_listed(other) == ["Nights with a promise: 13 (Auntie Noi), 14 (Madam Daeng)"]
@@ -154,10 +162,10 @@ test "of two tabs that promise tonight at the same moment, one is refused" {
   (tab, other) = (open_with_favors(13), open_tab("/?night=13"))
   for each_tab in [tab, other] { each_tab.click("Book") }
   press_beside(tab, :noi, "Promise for tonight")
-  wait(10ms)
+  wait(before_any_answer)
   press_beside(other, :daeng, "Promise for tonight")
   expect other.count(css(".hitch")) == 0
-  wait(100ms)
+  wait(time_to_promise)
   expect tab.count(css(".book")) == 0
     and hitch_of(other, :daeng) == "Tonight has a promise already."
   expect tab.is_visible(pineapple_promised) and other.is_visible(pineapple_promised)
@@ -168,10 +176,10 @@ test "of two presses that overlap in one book, each stands, or is refused while 
   tab = open_with_favors(13)
   tab.click("Book")
   press_beside(tab, :noi, "Promise for tonight")
-  wait(10ms)
+  wait(before_any_answer)
   is_for_tonight = each(true, false)
   press_beside(tab, :daeng, if is_for_tonight { "Promise for tonight" } else { "Promise it" })
-  wait(200ms)
+  wait(time_to_promise * 2)
   if is_for_tonight {
     expect hitch_of(tab, :daeng) == "Tonight has a promise already."
     expect tab.is_visible(pineapple_promised)
@@ -190,7 +198,7 @@ test "a promise is made for the night in which it was pressed, though the book i
   tab.click("Night 13")
   tab.type("Night number", "7")
   tab.click("Start at dusk")
-  wait(100ms)
+  wait(time_to_promise)
   expect tab.count(css(".promised")) == 0
   expect nights_listed(tab) == ["Nights with a promise: 13 (Auntie Noi)"]
 }
@@ -230,7 +238,7 @@ test "a favor with no way tonight is refused, and another can be promised in its
     == "Grandmother sees no way to do this favor and win tonight, even from dusk."
   expect tab.count(css(".promised")) == 0 and all_saved(tab) == saved
   press_beside(tab, :noi, "Promise for tonight")
-  wait(100ms)
+  wait(time_to_promise)
   expect tab.is_visible("Night 7") and tab.is_visible(pineapple_promised)
 }
 
@@ -240,7 +248,7 @@ test "a refusal doesn't keep the book open for a later promise, and is gone when
   promise_tonight(tab, :heng)
   expect hitch_of(tab, :heng).starts_with("Grandmother sees no way")
   press_beside(tab, :lek, "Promise it")
-  wait(100ms)
+  wait(time_to_promise)
   expect tab.count(css(".book")) == 0 and tab.is_visible("Night 9")
   expect nights_listed(tab) == ["Nights with a promise: 9 (Little Lek)"]
   tab.click("Book")
@@ -253,7 +261,7 @@ test "either button can be pressed from the keyboard, which gives the focus back
   tab.press_in("Book", "enter")
   for _ in 0..tabs { tab.press("tab") }
   tab.press(each("enter", "space"))
-  wait(100ms)
+  wait(time_to_promise)
   expect tab.is_visible(pineapple_promised) and tab.is_focused("Book")
   expect (tab.address() == "/?night=13") == (tabs == 2)
 }

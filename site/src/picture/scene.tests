@@ -155,6 +155,9 @@ fn has_pairs_of_one_size(tab: BrowserTab, pairs: Int) -> Bool {
   })
 }
 
+// Each toss is measured this long after it starts, well clear of the one before.
+const time_into_toss = 100ms
+
 test "every toss, whoever makes it, is drawn with rings that show its range" {
   set_time_limit(8m)
   seed: Seed = each(38, 215)
@@ -165,7 +168,7 @@ test "every toss, whoever makes it, is drawn with rings that show its range" {
     (width, height) = windows[time % windows.size]
     tab.resize(width, height)
     begin_move(tab, move)
-    wait(100ms)
+    wait(time_into_toss)
     for (toss, ringed, other) in tosses_in(market.play(move)) {
       range = market.setting.range(toss.from, toss.to, time)
       expect coins_in(tab, ".in-the-air") == faces(toss.coins.list())
