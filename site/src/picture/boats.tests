@@ -1,19 +1,15 @@
 // Whether each coin can really be seen, going by where Chromium lays things out.
-import json { Json }
 import test_tabs { BoundingBox, BrowserTab, css }
-import ../playing { open_night, windows }
-import ../rules/market { Market, Move }
-import ../rules/night { Night, Seed }
-import ../rules/samples { careless_night }
+import ../playing { open_night, skip_ahead, windows }
+import ../rules/night { Night }
+import ../rules/progress { Progress }
+import ../rules/samples { after_moves, careless_night }
 
 const five = Coins { fives: 1 }
 const ten = Coins { tens: 1 }
 
-data Saved { seed: Seed, moves: List<Move> }
-Saved is Json
-
 // A search for the fullest tin found these. This leaves Noi with 35 coins.
-const hoard = Saved {
+const hoard = Progress {
   seed: 7834,
   moves: [
     :buy(:rambutans, five),
@@ -38,7 +34,7 @@ const hoard = Saved {
 }
 
 // This leaves her with 26, in the far right corner.
-const far_hoard = Saved {
+const far_hoard = Progress {
   seed: 828,
   moves: [
     :buy(:pineapple, Coins { fives: 1, twos: 1 }),
@@ -84,10 +80,10 @@ fn coins_in_sight(tab: BrowserTab) -> Int {
   })
 }
 
-fn open_saved(saved: Saved) -> BrowserTab {
+fn open_saved(saved: Progress) -> BrowserTab {
   tab = open_night(saved.seed)
   tab.set_reduced_motion(true)
-  tab.store(:local, "progress", json.encode(saved))
+  skip_ahead(tab, saved.seed, saved.moves)
   tab.reload()
   if tab.is_visible("Look around") { tab.click("Look around") }
   tab
@@ -119,17 +115,13 @@ test "every coin can be seen in each window, even in the fullest tins" with test
   }
 }
 
-fn sunk_by(moves: [Move], take market: Market) -> Int {
-  for move in moves { _ = market.play(move) }
-  market.money.bed.size
-}
-
 test "every coin can be seen on the bed, after the most careless of 200 nights" with test_tabs {
   set_time_limit(2m)
   night = Night.from_seed(1)
   nights = List.filled_by(200, whim => careless_night(night.dusk, whim))
-  moves = nights.max_by(tried => sunk_by(tried, night.dusk)) else panic("there are no nights")
-  tab = open_saved(Saved { seed: 1, moves })
+  most_careless = nights.max_by(tried => after_moves(night.dusk, tried).money.bed.size)
+  moves = most_careless else panic("there are no nights")
+  tab = open_saved(Progress { seed: 1, moves })
   expect tab.count(css(".bed .coin")) >= 4
   expect_all_in_sight(tab, night)
 }

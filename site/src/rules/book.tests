@@ -2,7 +2,7 @@ import json
 import random
 import ./market { Move }
 import ./night { Night }
-import ./samples { careless_night }
+import ./samples { after_moves, careless_night }
 import ./search { look_for_win }
 
 // A night as the model has it. `lines` is the diary: the line that each purchase told, by number.
@@ -56,8 +56,7 @@ test "with three nights played by turns, the book has just the lines told and th
       }
 
       if sitting.moves.size < way.size { continue }
-      var end = copy dusks[which]
-      for made in way { _ = end.play(made) }
+      end = after_moves(dusks[which], way)
       book.write_up(night, end)
       for line in sitting.lines { written.add(line) }
       earned = Seller.all.filter(

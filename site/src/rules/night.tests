@@ -1,14 +1,13 @@
 import ./canal { distance_squared, mooring }
 import ./coins { Coin }
 import ./money { Toss }
+import ./samples { after_moves }
 
 expect deal_winnable(spare_seed) is not none
 
 test "a night's plan wins it" (seed: Seed) {
   night = Night.from_seed(seed)
-  var market = copy night.dusk
-  for move in night.plan { _ = market.play(move) }
-  expect market.outcome() == :won
+  expect after_moves(night.dusk, night.plan).outcome() == :won
 }
 
 fn starts_three_boats_away(dusk: Market) -> Bool {

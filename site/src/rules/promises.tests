@@ -1,4 +1,4 @@
-import ./samples { careless_night }
+import ./samples { after_moves, careless_night }
 
 fn night_found(seller: Seller, current: Seed, taken: [Seed]) -> Seed? {
   find_for_another_night(seller, current, Set.of(taken))?.0
@@ -29,10 +29,8 @@ test "any favor can be promised within a few nights, by a plan that sells and wi
 ) {
   (night, promise) = find_for_another_night(seller, current, Set()) else panic("no night was found")
   expect 1 <= (night - current).floor_mod(last_seed) <= 10
-
-  var market = Night.from_seed(night).dusk
-  for move in promise.plan { _ = market.play(move) }
-  expect market.purse().has(:holed) and promise.plan.has(:sell(favor(seller)))
+  end = after_moves(Night.from_seed(night).dusk, promise.plan)
+  expect end.purse().has(:holed) and promise.plan.has(:sell(favor(seller)))
 }
 
 test "nights are tried in order from the next, round past 9,999, and the current one last" {
@@ -51,33 +49,24 @@ test "no night is found when only those with no way are left" {
   }
 }
 
-fn market_after(night: Seed, moves: [Move]) -> Market {
-  var market = Night.from_seed(night).dusk
-  for move in moves {
-    _ = market.play(move) catch _ { panic("a move was refused") }
-  }
-
-  market
-}
-
 fn plan_after(night: Seed, seller: Seller, played: [Move]) -> List<Move>? {
-  find_for_tonight(night, seller, played, market_after(night, played))?.plan
+  find_for_tonight(night, seller, played, after_moves(Night.from_seed(night).dusk, played))?.plan
 }
 
 test "a favor that can be promised at dusk can be at any turn, by a plan that sells and wins" {
   set_time_limit(4m)
   var from_here = 0, from_dusk = 0
   for night in 1..=12 {
-    seller = Seller.all[night % 6]
-    moves = careless_night(Night.from_seed(night).dusk, night)
+    (seller, dusk) = (Seller.all[night % 6], Night.from_seed(night).dusk)
+    moves = careless_night(dusk, night)
     for turn in 0..moves.size {
       plan = plan_after(night, seller, moves[..turn]) else panic("no way in night {night}")
-      expect market_after(night, plan).purse().has(:holed) and plan.has(:sell(favor(seller)))
+      expect after_moves(dusk, plan).purse().has(:holed) and plan.has(:sell(favor(seller)))
       if plan.starts_with(moves[..turn]) {
         from_here += 1
       } else {
         // Nothing is taken back that needn't be, as far as Grandmother can see.
-        expect search.find_win(market_after(night, moves[..turn]), sale: favor(seller)) is none
+        expect search.find_win(after_moves(dusk, moves[..turn]), sale: favor(seller)) is none
         from_dusk += 1
       }
     }

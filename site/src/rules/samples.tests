@@ -24,6 +24,15 @@ pub fn sample_market(purse: Coins, tins: [(Seller, Coins)]) -> Market {
   Market(sample_setting, Money(all))
 }
 
+// Each of the moves has to be allowed.
+pub fn after_moves(take market: Market, moves: [Move]) -> Market {
+  for move in moves {
+    _ = market.play(move) catch _ { panic("a move was refused") }
+  }
+
+  market
+}
+
 pub fn wait_until(edit market: Market, time: Int) {
   while market.time < time { _ = market.play(:wait) }
 }

@@ -1,5 +1,7 @@
 import ./night { Night }
-import ./samples { careless_night, limes_for_five, sample_market, sample_setting, wait_until }
+import ./samples {
+  after_moves, careless_night, limes_for_five, sample_market, sample_setting, wait_until,
+}
 import ./setting { Setting }
 
 test "a plan wins only if all of its moves are allowed, and the coin ends in your purse" {
@@ -88,10 +90,7 @@ test "a plan wins with a sale only if that good was sold, before the plan or in 
   expect wins(dusk, plan, sale: :limes) and not wins(dusk, plan, sale: :mango)
   expect not wins(dusk, [limes_for_five, limes_for_five], sale: :limes)
   expect not wins(dusk, plan[..2], sale: :limes)
-
-  var market = copy dusk
-  for move in plan[..2] { _ = market.play(move) }
-  expect wins(market, plan[2..], sale: :limes)
+  expect wins(after_moves(dusk, plan[..2]), plan[2..], sale: :limes)
 }
 
 test "a win with a sale that's three turns away is never missed either" {
@@ -104,8 +103,7 @@ test "a win with a sale that's three turns away is never missed either" {
       plan = look_for_win(night.dusk, :quick, sale: good) else continue
       expect wins(night.dusk, plan, sale: good)
       if plan.size < 16 { continue }
-      var market = copy night.dusk
-      for move in plan[..plan.size - 3] { _ = market.play(move) }
+      market = after_moves(night.dusk, plan[..plan.size - 3])
       for sale in Good.all {
         if find_win(market, sale: sale) is some(rest) {
           if not market.has_sold(sale) { found += 1 }

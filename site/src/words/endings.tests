@@ -1,7 +1,7 @@
 import ../rules/coins { Coins }
 import ../rules/market { Move }
 import ../rules/night { Night }
-import ../rules/samples { careless_night, sample_market, wait_until }
+import ../rules/samples { after_moves, careless_night, sample_market, wait_until }
 
 const ten = Coins { tens: 1 }
 
@@ -46,9 +46,7 @@ test "the nine endings that need no book can all be reached on a night that's re
   dusk = Night.from_seed(3).dusk
   var reached = Set<Ending>()
   for moves in List.filled_by(300, whim => careless_night(dusk, whim)) + [sinking] {
-    var market = copy dusk
-    for move in moves { _ = market.play(move) }
-    for ending in endings_of(market) { reached.add(ending) }
+    for ending in endings_of(after_moves(dusk, moves)) { reached.add(ending) }
   }
 
   expect reached.size == 9
