@@ -35,18 +35,6 @@ test "a saved move that breaks the rules is dropped, with all that follow it" {
   expect tab.is_visible("9:30 pm") and tin(tab, "you") == "10 2 1 1"
 }
 
-test "a night is chosen by its number" {
-  tab = open_night(1)
-  wait_turns(tab, 1)
-  tab.click("Night 1")
-  tab.type("Night number", "0")
-  expect tab.is_disabled("Start at dusk")
-  tab.type("Night number", "77")
-  tab.click("Start at dusk")
-  expect tab.is_visible("Night 77") and tab.is_visible("9:00 pm")
-  expect tab.address() == "/?night=77"
-}
-
 test "endings are kept from night to night, and each counts once" {
   tab = open_night(9999)
   wait_turns(tab, 18)
@@ -107,23 +95,6 @@ test "in any mix of tabs, links and reloads, a night keeps each turn until it's 
       expect tab.texts(css(".now b")) == [clock(turns_played[showing[i]])]
     }
   }
-}
-
-test "a night that you've begun is listed, and Enter carries on with it" {
-  tab = open_night(12)
-  wait_turns(tab, 2)
-  tab.visit("/?night=3")
-  wait_turns(tab, 1)
-  tab.click("Night 3")
-  expect tab.is_visible("Nights that you’ve begun: 3, 12")
-  tab.type("Night number", "12")
-  tab.press_in("Night number", "enter")
-  expect tab.is_visible("10:00 pm") and tab.address() == "/?night=12"
-  tab.click("Night 12")
-  tab.click("Start over")
-  expect tab.is_visible("9:00 pm")
-  tab.click("Night 12")
-  expect tab.is_visible("Nights that you’ve begun: 3")
 }
 
 test "the next night is one that you haven't begun" {

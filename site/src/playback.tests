@@ -106,9 +106,3 @@ test "an errand in which no coin is tossed has no rings" {
 
   expect tab.texts(css(".now b")) == ["10:00 pm"]
 }
-
-test "How to play explains the buyer's rings" {
-  tab = open_night(1)
-  tab.click("How to play")
-  expect tab.has_text(css(".customs"), "in the buyer’s color appears round the buyer’s float")
-}

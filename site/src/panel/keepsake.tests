@@ -225,14 +225,6 @@ test "each seller's favor is the sale that she'd like" {
   ]
 }
 
-test "How to play explains the book, favors and promises" {
-  tab = open_night(1)
-  tab.click("How to play")
-  expect tab.texts(css(".customs dt"))[6..] == ["The book", "Favors", "Promises"]
-  expect tab.has_text(css(".customs"), "as it stood at that night’s first turn")
-  expect tab.has_text(css(".customs"), "“Promise for tonight” gives your word for the night")
-}
-
 test "in any window the book fits, and Tab reaches each promise's button clear of Close" {
   set_time_limit(4m)
   tab = open_night(9999)

@@ -3,6 +3,35 @@ import ../playing { open_night, wait_turns, windows }
 
 with test_tabs
 
+test "a night is chosen by its number" {
+  tab = open_night(1)
+  wait_turns(tab, 1)
+  tab.click("Night 1")
+  tab.type("Night number", "0")
+  expect tab.is_disabled("Start at dusk")
+  tab.type("Night number", "77")
+  tab.click("Start at dusk")
+  expect tab.is_visible("Night 77") and tab.is_visible("9:00 pm")
+  expect tab.address() == "/?night=77"
+}
+
+test "a night that you've begun is listed, and Enter carries on with it" {
+  tab = open_night(12)
+  wait_turns(tab, 2)
+  tab.visit("/?night=3")
+  wait_turns(tab, 1)
+  tab.click("Night 3")
+  expect tab.is_visible("Nights that you’ve begun: 3, 12")
+  tab.type("Night number", "12")
+  tab.press_in("Night number", "enter")
+  expect tab.is_visible("10:00 pm") and tab.address() == "/?night=12"
+  tab.click("Night 12")
+  tab.click("Start over")
+  expect tab.is_visible("9:00 pm")
+  tab.click("Night 12")
+  expect tab.is_visible("Nights that you’ve begun: 3")
+}
+
 // Begins nights 24 and 13, and leaves "Choose a night" open in night 13.
 fn open_with_two_begun() -> BrowserTab {
   tab = open_night(24)
