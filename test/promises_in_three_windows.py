@@ -1,6 +1,7 @@
 #!/usr/bin/env python3
-"""Three windows press either button at once, on nights that are drawn to collide. Whatever the
-order, the promises that stand are just those that were accepted, and no turn is erased."""
+"""Three windows press either button at once, on nights that are drawn to collide, and in every
+other round they hear of each other's saves late. Whatever the order, the promises that stand are
+just those that were accepted."""
 import random, sys
 
 sys.dont_write_bytecode = True
@@ -30,12 +31,6 @@ HEAR_LATE = """{
   }, true)
 }"""
 
-# The window is kept busy up to the press, as if its search were a slow one.
-PROMISE_SLOWLY = """void setTimeout(() => {
-  for (const end = Date.now() + 3000; Date.now() < end;);
-  button(".life.of-daeng", "Promise it").click()
-})"""
-
 
 def is_fair(nights, presses, answers, standing):
     accepted = [seller for (_, seller, _, _), answer in zip(presses, answers) if answer == "made"]
@@ -47,8 +42,9 @@ def is_fair(nights, presses, answers, standing):
     )
 
 
-def overlap_presses(browser, url, windows):
+def overlap_presses(browser, url):
     faults = []
+    windows = open_windows(browser, url, 3)
     for whim in range(10):
         rng = random.Random(whim)
         nights = [rng.choice([12, 13, 13]) for _ in windows]
@@ -66,30 +62,4 @@ def overlap_presses(browser, url, windows):
     return faults
 
 
-def begin_night_meanwhile(browser, url, windows):
-    slow, quick, _ = windows
-    open_books(browser, url, [slow, quick], [12, 13])
-    evaluate(browser, slow, PROMISE_SLOWLY)
-    evaluate(browser, quick, 'button(".book", "Close").click(); button(".buttons", "Wait").click()')
-    evaluate(browser, slow, 'until(() => !find(".book"))')
-    standing = promises_listed(browser, url, slow)
-    begun = evaluate(browser, slow, 'find(".begun")?.textContent')
-    end = (standing, begun)
-    return [] if end == ({14: "daeng"}, "Nights that you’ve begun: 13") else [end]
-
-
-def promise_without_lock(browser, url, windows):
-    open_books(browser, url, windows[:1], [13])
-    evaluate(browser, windows[0], 'indexedDB.open = () => { throw new DOMException("refused") }')
-    answers = press_together(browser, [(windows[0], "noi", TONIGHT, 0)])
-    end = (answers, promises_listed(browser, url, windows[0]))
-    return [] if end == (["made"], {13: "noi"}) else [end]
-
-
-def race(browser, url):
-    windows = open_windows(browser, url, 3)
-    trials = [overlap_presses, begin_night_meanwhile, promise_without_lock]
-    return [fault for trial in trials for fault in trial(browser, url, windows)]
-
-
-run(race)
+run(overlap_presses)

@@ -9,6 +9,8 @@ from support.windows import (
 )
 
 MADE = ["made", "made"]
+
+# Heng's search takes over half a second here, so presses that are far apart can still collide.
 SLOW_NIGHT = {
     "seed": 1834,
     "moves": [{"buy": ["coffee", {"tens": 1}]}, {"buy": ["dumplings", {"fives": 1}]}],
