@@ -1,5 +1,6 @@
 #!/usr/bin/env python3
-"""Reads the page's pixels in a light and a dark high-contrast theme, which a page test can't set."""
+"""Reads the page's pixels in a light and a dark high-contrast theme, which a page test can't set.
+Chromium emulates both, and the words and the strip are read over eight turns of night 1."""
 import sys
 
 sys.dont_write_bytecode = True

@@ -1,4 +1,5 @@
-// Whether each coin can really be seen, going by where Chromium lays things out.
+// Whether each coin can really be seen, going by where Chromium lays things out in five sizes of
+// window.
 import test_tabs { BoundingBox, BrowserTab, css }
 import ../playing { open_night, skip_ahead, windows }
 import ../rules/night { Night }

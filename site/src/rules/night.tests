@@ -55,6 +55,8 @@ fn numbers_dealt(dusk: Market) -> List<Int> {
     + [if setting.is_mirrored { 1 } else { 0 }]
 }
 
+// This runs the rules as native code. To run it on the page's JavaScript, which takes some three
+// minutes, use `stet test site/src/rules/night.tests --js`.
 test "all 9,999 seeds deal a night of their own, which starts as the story says and can be won" {
   set_time_limit(9m)
   var dusks = Set<Market>(), fingerprint = 0

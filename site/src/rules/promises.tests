@@ -10,8 +10,8 @@ fn all_but(free: [Seed]) -> List<Seed> {
 
 expect chart.size == last_seed
 
-// If this fails, the search has changed, and slow/chart_ways.stet says how to bring the chart
-// along.
+// This compares 99 nights. If it fails, the search has changed, and slow/chart_ways.stet says how
+// to bring the chart along. A stale chart could pass over a night, but couldn't promise a bad one.
 test "the chart has just the nights on which the search finds a way" {
   set_time_limit(4m)
   for night in 1..=last_seed by 101 {
@@ -23,6 +23,9 @@ test "the chart has just the nights on which the search finds a way" {
   }
 }
 
+// The chart has a way on 75% to 92% of nights, depending on the favor. So "Promise it" takes one
+// search however many nights are taken, and another only if a second window takes its night. That
+// took at most a quarter of a second, as measured by hand in Chromium with some 7,500 nights begun.
 test "any favor can be promised within a few nights, by a plan that sells and wins" (
   seller: Seller,
   current: Seed,
@@ -75,6 +78,7 @@ test "a favor that can be promised at dusk can be at any turn, by a plan that se
   expect from_here > 50 and from_dusk > 50
 }
 
+// At dusk a way is found on 96% to 99% of all nights, depending on the favor.
 test "tonight can be promised on most of the nights that the chart passes over" {
   set_time_limit(4m)
   for seller in Seller.all {
@@ -83,6 +87,9 @@ test "tonight can be promised on most of the nights that the chart passes over" 
   }
 }
 
+// At dusk in nights 1 to 300, at least 26 of the 38 favors that were refused could have been done.
+// The slowest refusals of all 9,999 nights, one turn in, took under a second, as measured by hand
+// in Chromium.
 test "there's no promise for tonight where no way is found, at dusk or later" {
   expect plan_after(7, :heng, []) is none and plan_after(7, :heng, [:wait]) is none
   expect plan_after(7, :noi, []) is not none
